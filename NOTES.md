@@ -1,0 +1,15 @@
+# Notes
+
+## Open questions
+SPEC.md leaves these open. Each has the answer that the package gives today.
+
+- **Does the depth limit refuse a deeper document, or stop flattening it?** It stops. What lies below the limit stays together as one value, so nothing is lost. Restoring refuses a key with more steps than the limit, which flattening never writes.
+- **How large is a huge index?** There's no fixed number, since one would keep some long list from coming back. An index is refused when the pairs don't supply the items before it. A caller who expects gaps says how many may be filled with null.
+- **Does "the original" include the order of an object's members?** Only if the pairs keep their order, since keys don't record it. Lists always keep theirs.
+
+## Rules that must always hold
+1. I get back the document that I flattened, with its empty lists, empty objects and names made of digits, whatever options I chose.
+2. No name is ever misread, and no two places in my document share a key.
+3. The order of my pairs changes nothing but the order of an object's members.
+4. Keys that contradict one another are reported together, and none of them silently wins.
+5. A huge index is refused, and never costs me memory.
