@@ -1,0 +1,2 @@
+expect Separator.of(each(".", "__", "/", "→", "]", " to ")) is not none
+expect Separator.of(each("", "\"", "[", "-[", "0", "x9")) is none
