@@ -2,9 +2,47 @@
 
 pub module
 
+import json { Tree }
+import ./keys
 import ./options as settings
 
 pub type Options = settings.Options
 pub type Separator = settings.Separator
 pub type IndexStyle = settings.IndexStyle
 pub type Depth = settings.Depth
+
+// A key and the value at it. The value is null, a Bool, a number, a text, `[]` or `{}`, except at
+// the depth limit, where it's all that lies below.
+pub type Pair = (Text, Tree)
+
+// Returns the document's pairs, in the document's order. `{}` has none, and any other document
+// without members or items has one, whose key is empty.
+pub fn flatten(document: Tree, options: Options = Options {}) -> List<Pair> {
+  var pairs = List<Pair>(), key = ""
+  if document is :object(members) and members.names.is_empty() { return pairs }
+
+  add_pairs(edit pairs, edit key, document, options.max_depth, options)
+  pairs
+}
+
+// Adds the pairs of `value`, which is at `key`, and leaves `key` as it was.
+fn add_pairs(edit pairs: List<Pair>, edit key: Text, value: Tree, levels: Size, options: Options) {
+  key_size = key.size
+  match value {
+    :list(items) if levels > 0 and not items.is_empty() => {
+      for index, item in items {
+        keys.add_step(edit key, :index(index), options)
+        add_pairs(edit pairs, edit key, item, levels - 1, options)
+        key.truncate(key_size)
+      }
+    }
+    :object(members) if levels > 0 and not members.names.is_empty() => {
+      for at, name in members.names {
+        keys.add_step(edit key, :name(name), options)
+        add_pairs(edit pairs, edit key, members.values[at], levels - 1, options)
+        key.truncate(key_size)
+      }
+    }
+    else => pairs.push((key, value))
+  }
+}
