@@ -1,3 +1,5 @@
+import ./options { IndexStyle, Separator }
+
 const brackets = Options {}
 const separated = Options { index_style: :separated }
 
@@ -22,4 +24,59 @@ test "a name is quoted only if it could be misread" {
 test "a name that ends with the start of the separator is quoted" {
   path: List<Step> = [:name("max_size"), :name("a_"), :name("_b"), :name("c__d")]
   expect write_key(path, Options { separator: "__" }) == `max_size__"a_"___b__"c__d"`
+}
+
+test "a key is read in the chosen style" {
+  expect read_key(`a[10].0."b.""c"`, brackets)
+    == [:name("a"), :index(10), :name("0"), :name(`b."c`)]
+  expect read_key(`a[1].0."0"`, separated) == [:name("a[1]"), :index(0), :name("0")]
+  expect read_key("", brackets).is_empty()
+}
+
+test "other spellings with only one meaning are accepted" {
+  expect read_key(`"a"."b"`, brackets) == [:name("a"), :name("b")]
+  expect read_key("a__b_", Options { separator: "__" }) == [:name("a"), :name("b_")]
+}
+
+expect read_key(each(".", ".a", "a.", "a..b", "a.[0]"), brackets) fails :empty_name
+expect read_key(each(`"`, `"a`, `a."b""`), brackets) fails :unclosed_quote
+expect read_key(each(`"a"b`, "a[0]b", `[0]"a"`, "[0]é"), brackets) fails :no_separator
+expect read_key(each("a[]", "a[x]", "a[-1]", "a[+1]", "a[01]", "a[ 1]"), brackets) fails :bad_index
+expect read_key("a.007", separated) fails :bad_index
+expect read_key(each("[", "a[0"), brackets) fails :unclosed_bracket
+expect read_key(each("[9223372036854775807]", "[18446744073709551616]"), brackets) fails :huge_index
+expect read_key("a.99999999999999999999", separated) fails :huge_index
+expect read_key("a.b[0]", Options { max_depth: 3 }).size == 3
+expect read_key("a.b[0]", Options { max_depth: 2 }) fails :too_deep
+
+// Returns every text of up to `size` of these pieces.
+fn texts_of(pieces: [Str], size: Size) -> List<Text> {
+  if size == 0 { return [""] }
+  var texts: List<Text> = [""]
+  for rest in texts_of(pieces, size - 1) { texts.extend(pieces.map(piece => piece + rest)) }
+  texts
+}
+
+test "every short path of awkward names reads back" {
+  options = Options { separator: each("_", "__", "_é_", "]"), index_style: each(IndexStyle.all) }
+  var steps: List<Step> = [:index(0), :index(10)]
+  for name in texts_of(["_", "é", "\"", "[", "]", "0"], 2) { steps.push(:name(name)) }
+  for first in steps {
+    for second in steps {
+      expect read_key(write_key([first, second], options), options) == [first, second]
+    }
+  }
+}
+
+test "any path reads back" (path: List<Step>, separator: Separator, index_style: IndexStyle) {
+  options = Options { separator, index_style, max_depth: 10_000 }
+  expect read_key(write_key(path, options), options) == path
+}
+
+test "every short text is refused, or read as a path that can be written" {
+  options = Options { separator: each("_", "é_"), index_style: each(IndexStyle.all) }
+  for key in texts_of(["_", "é", "\"", "[", "]", "0"], 5) {
+    path = read_key(key, options) catch _ { continue }
+    expect read_key(write_key(path, options), options) == path
+  }
 }
