@@ -4,12 +4,20 @@ pub module
 
 import json { Tree }
 import ./keys
+import ./nesting
 import ./options as settings
+import ./problems
 
 pub type Options = settings.Options
 pub type Separator = settings.Separator
 pub type IndexStyle = settings.IndexStyle
 pub type Depth = settings.Depth
+
+pub type Problems = problems.Problems
+pub type BadKey = problems.BadKey
+pub type KeyFault = keys.KeyFault
+pub type Contradiction = problems.Contradiction
+pub type Gap = problems.Gap
 
 // A key and the value at it. The value is null, a Bool, a number, a text, `[]` or `{}`, except at
 // the depth limit, where it's all that lies below.
@@ -23,6 +31,12 @@ pub fn flatten(document: Tree, options: Options = Options {}) -> List<Pair> {
 
   add_pairs(edit pairs, edit key, document, options.max_depth, options)
   pairs
+}
+
+// Rebuilds a document from pairs in any order, or fails with all that's wrong with them. An
+// object's members come in the order in which the pairs first mention them.
+pub fn restore(pairs: [Pair], options: Options = Options {}) -> Tree fails Problems {
+  nesting.restore(pairs, options)
 }
 
 // Adds the pairs of `value`, which is at `key`, and leaves `key` as it was.

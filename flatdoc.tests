@@ -31,3 +31,109 @@ test "what lies below the depth limit stays together" {
   expect flat_lines(source, Options { max_depth: 2 }) == ["a.b=[1]", "c=2"]
   expect flat_lines(source, Options { max_depth: 3 }) == ["a.b[0]=1", "c=2"]
 }
+
+// Makes pairs from lines such as `a.b=1`.
+fn pairs_of(lines: [Str]) -> List<Pair> {
+  lines.map(line => {
+    (key, value) = line.cut('=')
+    (copy key, parse(value else panic("the test's line has no =")))
+  })
+}
+
+fn problems_of(pairs: [Pair], options: Options = Options {}) -> Problems {
+  _ = restore(pairs, options) catch found { return found }
+  Problems {}
+}
+
+// Expects the same report for these lines in both directions.
+fn expect_problems(lines: [Str], expected: Problems, options: Options = Options {}) {
+  expect problems_of(pairs_of(lines), options) == expected
+  expect problems_of(pairs_of(lines).reversed(), options) == expected
+}
+
+test "pairs are restored in any order" {
+  pairs = pairs_of(["z[1].b=2", "a=[]", "z[0]=0", "z[1].a=1"])
+  expect restore(pairs).json() == `{"z":[0,{"b":2,"a":1}],"a":[]}`
+  expect restore(pairs.reversed()).json() == `{"z":[0,{"a":1,"b":2}],"a":[]}`
+}
+
+test "awkward documents come back as they were" {
+  document = parse(
+    each(
+      "null",
+      "[]",
+      `{}`,
+      `""`,
+      "[[]]",
+      `[{}]`,
+      `{"":{"":[]}}`,
+      `{"":[1]}`,
+      `{"0":"a","1":"b"}`,
+      `{"a":{"0":[0]},"a.0":1,"a[0]":2,"\"a\"":3,"a_":{"_":4}}`,
+      "[1.0,1e400,-0]",
+      "[0,1,2,3,4,5,6,7,8,9,10,11]",
+    )
+  )
+  options = Options {
+    separator: each(".", "__"),
+    index_style: each(IndexStyle.all),
+    max_depth: each(1, 2, 100),
+  }
+
+  expect restore(flatten(document, options), options) == document
+}
+
+test "any document comes back as it was" (sample: json.Sample, options: Options) {
+  expect restore(flatten(sample.tree(), options), options) == sample.tree()
+}
+
+test "a place can't be both a value and a container" {
+  value = each("a=1", "a=null", "a=[]", `a={}`)
+  as_object = Contradiction { place: "a", as_value: ["a"], as_object: ["a.b", "a.c.d"] }
+  expect_problems(["a.c.d=1", value, "b=1", "a.b=1"], Problems { contradictions: [as_object] })
+
+  as_list = Contradiction { place: "a", as_value: ["a"], as_list: ["a[0]"] }
+  expect_problems([value, "a[0]=1"], Problems { contradictions: [as_list] })
+}
+
+test "a place can't be both a list and an object" {
+  both = Contradiction { place: "", as_list: ["[0]"], as_object: ["0"] }
+  expect_problems(["[0]=1", "0=1"], Problems { contradictions: [both] })
+}
+
+test "a place can't have two values, however its key is spelled" {
+  both = Contradiction { place: "a", as_value: [`"a"`, "a"] }
+  expect_problems(["a=1", `"a"=2`], Problems { contradictions: [both] })
+  expect restore(pairs_of(["a=1", `"a"=1`, "a=1"])).json() == `{"a":1}`
+}
+
+test "contradictions inside one another are reported as one" {
+  outer = Contradiction { place: "a", as_value: ["a"], as_object: ["a.b", "a.b.c"] }
+  expect_problems(["a.b=1", "a=1", "a.b.c=1"], Problems { contradictions: [outer] })
+}
+
+test "a huge index is refused" {
+  last_index = each(4_000_000_000, 1 << 56)
+  gap = Gap { place: "a", last_index, first_missing: 1, missing: last_index - 1 }
+  expect_problems(["a[0]=1", "a[{last_index}]=1"], Problems { gaps: [gap] })
+}
+
+test "problems of every kind are reported at once" {
+  expect_problems(
+    ["z[1]=1", "y[=1", "x=1", "x=2", "z[2].a=1", "z[2].a.b=1", "a..b=1", "b[3]=1"],
+    Problems {
+      bad_keys: [
+        BadKey { key: "a..b", fault: :empty_name },
+        BadKey { key: "y[", fault: :unclosed_bracket },
+      ],
+      contradictions: [
+        Contradiction { place: "x", as_value: ["x", "x"] },
+        Contradiction { place: "z[2].a", as_value: ["z[2].a"], as_object: ["z[2].a.b"] },
+      ],
+      gaps: [
+        Gap { place: "b", last_index: 3, first_missing: 0, missing: 3 },
+        Gap { place: "z", last_index: 2, first_missing: 0, missing: 1 },
+      ],
+    },
+  )
+}

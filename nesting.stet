@@ -1,0 +1,113 @@
+// Rebuilds a document from the top down, by sharing each place's pairs out among its members or
+// items. A place is judged with all of its pairs in hand, so their order can't affect the verdict.
+
+import json { Tree }
+import ./keys { Step }
+import ./options { Options }
+import ./problems { BadKey, Contradiction, Gap, Problems }
+
+// A pair whose key has been read.
+type Entry { key: Str, path: List<Step>, value: read Tree }
+
+// The entries at or below one place, as positions in the list of all entries.
+type Group = List<Size>
+
+// A group, divided by what its entries take their place to be.
+type Uses { values: Group = [], items: Map<Size, Group> = Map(), members: Map<Str, Group> = Map() }
+
+type Builder { entries: [Entry], options: read Options, problems: Problems }
+
+pub fn restore(pairs: [(Text, Tree)], options: Options) -> Tree fails Problems {
+  var entries = List<Entry>(), found = Problems {}
+  for (key, value) in pairs {
+    path = keys.read_key(key, options) catch fault {
+      found.bad_keys.push(BadKey { key, fault })
+      continue
+    }
+
+    entries.push(Entry { key, path, value })
+  }
+
+  var builder = Builder { entries, options, problems: found }
+  document = builder.build(List.filled_by(entries.size, at => at), 0)
+  if builder.problems.is_empty() { return document }
+
+  builder.problems.sort()
+  fail builder.problems
+}
+
+// Returns what's at the place that the group's paths all reach in `depth` steps. A place with a
+// problem becomes null, so that the search for others can go on.
+fn Builder.build(edit self, group: [Size], depth: Size) -> Tree {
+  found = divide(@entries, group, depth)
+  if is_contradictory(@entries, found) {
+    @problems.contradictions.push(@contradiction(@place(group, depth), found))
+    return :null
+  }
+
+  if found.values.first() is some(at) { return @entries[at].value }
+  if not found.items.is_empty() { return @build_list(group, found.items, depth) }
+
+  var members = List<(Str, Tree)>()
+  for name, inner in found.members { members.push((name, @build(inner, depth + 1))) }
+  json.from_members(members)
+}
+
+// Items are collected one by one, so no index decides how much space is used.
+fn Builder.build_list(edit self, group: [Size], groups: Map<Size, Group>, depth: Size) -> Tree {
+  var items = List<(Size, Tree)>()
+  for index, inner in groups { items.push((index, @build(inner, depth + 1))) }
+  items.sort_by_int(item => item.0)
+
+  last_index = items[items.size - 1].0
+  missing = last_index - (items.size - 1)
+  if missing > 0 {
+    var first_missing = 0
+    while groups.has(first_missing) { first_missing += 1 }
+    @problems.gaps.push(Gap { place: @place(group, depth), last_index, first_missing, missing })
+    return :null
+  }
+
+  var list = List<Tree>()
+  for (_, item) in take items { list.push(item) }
+  :list(list)
+}
+
+fn divide(entries: [Entry], group: [Size], depth: Size) -> Uses {
+  var found = Uses {}
+  for at in group {
+    match entries[at].path.get(depth) {
+      none => found.values.push(at)
+      some(:index(index)) => found.items.get_or_insert(index, []).push(at)
+      some(:name(name)) => found.members.get_or_insert(name, []).push(at)
+    }
+  }
+
+  found
+}
+
+// A pair that's merely repeated has only one meaning, so it contradicts nothing.
+fn is_contradictory(entries: [Entry], found: Uses) -> Bool {
+  first = found.values.first() else return found.items.size > 0 and found.members.size > 0
+  if found.items.size > 0 or found.members.size > 0 { return true }
+  found.values[1..].any(at => entries[at].value != entries[first].value)
+}
+
+fn Builder.contradiction(self, take place: Text, found: Uses) -> Contradiction {
+  Contradiction {
+    place,
+    as_value: @sorted_keys(found.values),
+    as_list: @sorted_keys(found.items.values().flatten()),
+    as_object: @sorted_keys(found.members.values().flatten()),
+  }
+}
+
+fn Builder.sorted_keys(self, group: [Size]) -> List<Text> {
+  var sorted: List<Text> = group.map(at => @entries[at].key)
+  sorted.sort()
+  sorted
+}
+
+fn Builder.place(self, group: [Size], depth: Size) -> Text {
+  keys.write_key(@entries[group[0]].path[..depth], @options)
+}
