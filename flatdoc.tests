@@ -115,7 +115,20 @@ test "contradictions inside one another are reported as one" {
 test "a huge index is refused" {
   last_index = each(4_000_000_000, 1 << 56)
   gap = Gap { place: "a", last_index, first_missing: 1, missing: last_index - 1 }
-  expect_problems(["a[0]=1", "a[{last_index}]=1"], Problems { gaps: [gap] })
+  options = Options { max_missing_items: each(0, 1000) }
+  expect_problems(["a[0]=1", "a[{last_index}]=1"], Problems { gaps: [gap] }, options)
+}
+
+test "missing items become null, up to a limit that all lists share" {
+  lines = ["a[2]=1", "b[0][1]=2"]
+  expect restore(pairs_of(lines), Options { max_missing_items: 3 }).json()
+    == `{"a":[null,null,1],"b":[[null,2]]}`
+
+  gaps: List<Gap> = [
+    Gap { place: "a", last_index: 2, first_missing: 0, missing: 2 },
+    Gap { place: "b[0]", last_index: 1, first_missing: 0, missing: 1 },
+  ]
+  expect_problems(lines, Problems { gaps }, Options { max_missing_items: each(0, 1, 2) })
 }
 
 test "problems of every kind are reported at once" {

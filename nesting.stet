@@ -15,7 +15,10 @@ type Group = List<Size>
 // A group, divided by what its entries take their place to be.
 type Uses { values: Group = [], items: Map<Size, Group> = Map(), members: Map<Str, Group> = Map() }
 
-type Builder { entries: [Entry], options: read Options, problems: Problems }
+type Builder { entries: [Entry], options: read Options, problems: Problems, allowance: Allowance }
+
+// How many more missing items may be filled with null, in all of the document's lists together.
+type Allowance { left: Size, is_exceeded: Bool = false }
 
 pub fn restore(pairs: [(Text, Tree)], options: Options) -> Tree fails Problems {
   var entries = List<Entry>(), found = Problems {}
@@ -28,8 +31,12 @@ pub fn restore(pairs: [(Text, Tree)], options: Options) -> Tree fails Problems {
     entries.push(Entry { key, path, value })
   }
 
-  var builder = Builder { entries, options, problems: found }
+  allowance = Allowance { left: options.max_missing_items }
+  var builder = Builder { entries, options, problems: found, allowance }
   document = builder.build(List.filled_by(entries.size, at => at), 0)
+
+  // Which list exceeds the allowance depends on the pairs' order, so all gaps are reported or none.
+  if not builder.allowance.is_exceeded { builder.problems.gaps.clear() }
   if builder.problems.is_empty() { return document }
 
   builder.problems.sort()
@@ -53,24 +60,40 @@ fn Builder.build(edit self, group: [Size], depth: Size) -> Tree {
   json.from_members(members)
 }
 
-// Items are collected one by one, so no index decides how much space is used.
 fn Builder.build_list(edit self, group: [Size], groups: Map<Size, Group>, depth: Size) -> Tree {
-  var items = List<(Size, Tree)>()
-  for index, inner in groups { items.push((index, @build(inner, depth + 1))) }
-  items.sort_by_int(item => item.0)
-
-  last_index = items[items.size - 1].0
-  missing = last_index - (items.size - 1)
-  if missing > 0 {
-    var first_missing = 0
-    while groups.has(first_missing) { first_missing += 1 }
-    @problems.gaps.push(Gap { place: @place(group, depth), last_index, first_missing, missing })
-    return :null
+  var items = Map<Size, Tree>(), last_index: Size = 0
+  for index, inner in groups {
+    items[index] = @build(inner, depth + 1)
+    last_index = max(last_index, index)
   }
 
-  var list = List<Tree>()
-  for (_, item) in take items { list.push(item) }
-  :list(list)
+  missing = last_index + 1 - items.size
+  if missing > 0 {
+    var first_missing = 0
+    while items.has(first_missing) { first_missing += 1 }
+    @problems.gaps.push(Gap { place: @place(group, depth), last_index, first_missing, missing })
+  }
+
+  :list(lay_out(items, last_index, edit @allowance) else return :null)
+}
+
+// Puts each item at its index, with null in the gaps, or returns none if the allowance can't cover
+// them. This is the only place where an index decides how much space is set aside.
+fn lay_out(
+  take items: Map<Size, Tree>,
+  last_index: Size,
+  edit allowance: Allowance,
+) -> List<Tree>? {
+  missing = last_index + 1 - items.size
+  if missing > allowance.left {
+    allowance.is_exceeded = true
+    return none
+  }
+
+  allowance.left -= missing
+  var list = List.filled(last_index + 1, Tree.null)
+  for index, item in take items { list[index] = item }
+  list
 }
 
 fn divide(entries: [Entry], group: [Size], depth: Size) -> Uses {

@@ -1,4 +1,4 @@
-// The choices that decide how a path is spelled as a key.
+// The caller's choices: how a path is spelled as a key, and the limits.
 
 // Quotes, brackets and digits have their own meanings in a key, so a separator that held one could
 // be taken for part of a name or an index.
@@ -16,6 +16,8 @@ pub data Options {
   index_style: IndexStyle = :brackets,
   // The most names and indexes that one key may have. The default is that of `json.parse`.
   max_depth: Depth = 100,
+  // How many list items that no key gives may be restored as null, in the whole document.
+  max_missing_items: Size = 0,
 }
 
 fn is_separator(text: Str) -> Bool {
