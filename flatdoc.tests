@@ -150,3 +150,14 @@ test "problems of every kind are reported at once" {
     },
   )
 }
+
+fn message_for(lines: [Str]) -> Text { "{problems_of(pairs_of(lines))}" }
+
+test "a message names the keys at fault" {
+  expect message_for(["a=1", "a.b=1", "a.c=1", "a[0]=1"])
+    == `"a" is a value in "a" but a list in "a[0]" but an object in "a.b", "a.c"`
+  expect message_for(["=1", "=2"]) == `the document is given different values by "", ""`
+  expect message_for(["a[2]=1", "a[0]=1", "\n[=1"])
+    == `the key "\n[" has a bracket that's never closed; `
+      + `"a" has index 2 but lacks 1 item before it, starting at 1 (see max_missing_items)`
+}

@@ -1,5 +1,6 @@
 // What can be wrong with a set of pairs.
 
+import json
 import ./keys { KeyFault }
 
 // Why pairs were refused. Each list is sorted, so the order of the pairs makes no difference.
@@ -31,4 +32,47 @@ internal fn Problems.sort(edit self) {
   @bad_keys.sort_by(bad => bad.key[..])
   @contradictions.sort_by(contradiction => contradiction.place[..])
   @gaps.sort_by(gap => gap.place[..])
+}
+
+Problems is Shown {
+  fn text(self) -> Text {
+    var sentences = @bad_keys.map(bad => "{bad}")
+    sentences.append(@contradictions.map(contradiction => "{contradiction}"))
+    sentences.append(@gaps.map(gap => "{gap}"))
+    sentences.join("; ")
+  }
+}
+
+BadKey is Shown {
+  fn text(self) -> Text { "the key {shown(@key)} {@fault.description}" }
+}
+
+Contradiction is Shown {
+  fn text(self) -> Text {
+    if @as_list.is_empty() and @as_object.is_empty() {
+      return "{shown_place(@place)} is given different values by {shown_all(@as_value)}"
+    }
+
+    var roles = List<Text>()
+    if not @as_value.is_empty() { roles.push("a value in {shown_all(@as_value)}") }
+    if not @as_list.is_empty() { roles.push("a list in {shown_all(@as_list)}") }
+    if not @as_object.is_empty() { roles.push("an object in {shown_all(@as_object)}") }
+    "{shown_place(@place)} is {roles.join(" but ")}"
+  }
+}
+
+Gap is Shown {
+  fn text(self) -> Text {
+    "{shown_place(@place)} has index {@last_index} but lacks {@missing.with_noun("item", "items")}"
+      + " before it, starting at {@first_missing} (see max_missing_items)"
+  }
+}
+
+// Keys come from outside, so a line break in one mustn't reach a log or a terminal as it is.
+fn shown(key: Str) -> Text { json.quote(key) }
+
+fn shown_all(all: [Text]) -> Text { all.map(key => shown(key)).join(", ") }
+
+fn shown_place(place: Str) -> Text {
+  if place.is_empty() { "the document" } else { shown(place) }
 }
