@@ -16,12 +16,16 @@ pub type Depth = settings.Depth
 pub type Problems = problems.Problems
 pub type BadKey = problems.BadKey
 pub type KeyFault = keys.KeyFault
+pub type BadValue = problems.BadValue
 pub type Contradiction = problems.Contradiction
 pub type Gap = problems.Gap
 
 // A key and the value at it. The value is null, a Bool, a number, a text, `[]` or `{}`, except at
 // the depth limit, where it's all that lies below.
 pub type Pair = (Text, Tree)
+
+// A key and its value as JSON, for a store that holds only text.
+pub type TextPair = (Text, Text)
 
 // Returns the document's pairs, in the document's order. `{}` has none, and any other document
 // without members or items has one, whose key is empty.
@@ -36,7 +40,35 @@ pub fn flatten(document: Tree, options: Options = Options {}) -> List<Pair> {
 // Rebuilds a document from pairs in any order, or fails with all that's wrong with them. An
 // object's members come in the order in which the pairs first mention them.
 pub fn restore(pairs: [Pair], options: Options = Options {}) -> Tree fails Problems {
-  nesting.restore(pairs, options)
+  nesting.restore(pairs, options, Problems {})
+}
+
+// Like `flatten`, but writes each value as JSON, so that `1` and `"1"` stay apart. It fails instead
+// of writing a value that couldn't be read back: one of 1 GiB, or over 10,000 levels deep.
+pub fn flatten_to_text(document: Tree, options: Options = Options {}) -> List<TextPair>
+    fails BadValue {
+  var pairs = List<TextPair>()
+  for (key, value) in take flatten(document, options) {
+    if not value.is_within(json.max_size, settings.deepest) { fail BadValue { key } }
+    pairs.push((key, value.json()))
+  }
+
+  pairs
+}
+
+// Like `restore`, but reads each value as JSON.
+pub fn restore_from_text(pairs: [TextPair], options: Options = Options {}) -> Tree fails Problems {
+  var parsed = List<Pair>(), found = Problems {}
+  for (key, text) in pairs {
+    value = json.parse_with(text, json.Options { max_depth: settings.deepest }).tree() catch _ {
+      found.bad_values.push(BadValue { key })
+      Tree.null  // No document is returned now, but the key still has to be checked.
+    }
+
+    parsed.push((key, value))
+  }
+
+  nesting.restore(parsed, options, found)
 }
 
 // Adds the pairs of `value`, which is at `key`, and leaves `key` as it was.

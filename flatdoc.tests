@@ -161,3 +161,52 @@ test "a message names the keys at fault" {
     == `the key "\n[" has a bracket that's never closed; `
       + `"a" has index 2 but lacks 1 item before it, starting at 1 (see max_missing_items)`
 }
+
+test "values written as text keep their types" {
+  document = parse(`{"a":1,"b":"1","c":[],"d":"[]","e":{"f":[null]}}`)
+  expect flatten_to_text(document, Options { max_depth: 2 })
+    == [("a", "1"), ("b", `"1"`), ("c", "[]"), ("d", `"[]"`), ("e.f", "[null]")]
+}
+
+test "any document comes back from text" (sample: json.Sample, options: Options) {
+  expect restore_from_text(flatten_to_text(sample.tree(), options), options) == sample.tree()
+}
+
+test "a value that isn't JSON is reported with the other problems" {
+  bad = each("", "hello", "[1", `{"x":1,"x":2}`)
+  expect restore_from_text([("a", bad)]) fails Problems { .. }
+
+  _ = restore_from_text([("b", bad), ("a.b", "1"), ("a", bad)]) catch found {
+    expect "{found}"
+      == `the value at "a" can't be read as JSON; the value at "b" can't be read as JSON; `
+        + `"a" is a value in "a" but an object in "a.b"`
+    return
+  }
+
+  expect false
+}
+
+fn nested(levels: Size) -> Tree {
+  var document = Tree.null
+  for level in 0..levels {
+    document = if level % 2 == 0 { :list([document]) } else { json.from_members([("a", document)]) }
+  }
+
+  document
+}
+
+test "the deepest documents come back" {
+  document = nested(10_001)
+  options = Options { max_depth: each(1, 100, 10_000) }
+  expect restore(flatten(document, options), options) == document
+  expect restore_from_text(flatten_to_text(document, options), options) == document
+}
+
+test "a value too deep to read back isn't written as text" {
+  expect flatten_to_text(nested(10_002), Options { max_depth: 1 }) fails BadValue { key: "a" }
+}
+
+test "a key of a million levels is refused" {
+  key = "[0]".repeat(1_000_000)
+  expect problems_of([(key, :null)]) == Problems { bad_keys: [BadKey { key, fault: :too_deep }] }
+}

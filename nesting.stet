@@ -20,8 +20,10 @@ type Builder { entries: [Entry], options: read Options, problems: Problems, allo
 // How many more missing items may be filled with null, in all of the document's lists together.
 type Allowance { left: Size, is_exceeded: Bool = false }
 
-pub fn restore(pairs: [(Text, Tree)], options: Options) -> Tree fails Problems {
-  var entries = List<Entry>(), found = Problems {}
+// `found` holds the problems that the caller has already met, to be reported with the rest.
+pub fn restore(pairs: [(Text, Tree)], options: Options, take found: Problems) -> Tree
+    fails Problems {
+  var entries = List<Entry>()
   for (key, value) in pairs {
     path = keys.read_key(key, options) catch fault {
       found.bad_keys.push(BadKey { key, fault })

@@ -7,8 +7,10 @@ pub type Separator = Text where is_separator(it), "can't be empty, or hold a dig
 // Whether a list's first item is at `tags[0]` or at `tags.0`.
 pub type IndexStyle = brackets | separated
 
-// A level costs a stack frame, and the json package reads no deeper than this either.
-pub type Depth = Int where 1 <= it <= 10_000
+// The json package reads no deeper than this, and the stack has room for it.
+pub const deepest = 10_000
+
+pub type Depth = Int where 1 <= it <= deepest
 
 // Restore pairs with the same options that flattened them.
 pub data Options {

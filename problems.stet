@@ -6,11 +6,15 @@ import ./keys { KeyFault }
 // Why pairs were refused. Each list is sorted, so the order of the pairs makes no difference.
 pub data Problems {
   bad_keys: List<BadKey> = [],
+  bad_values: List<BadValue> = [],
   contradictions: List<Contradiction> = [],
   gaps: List<Gap> = [],
 }
 
 pub data BadKey { key: Text, fault: KeyFault }
+
+// The value at this key isn't JSON that the json package can read.
+pub data BadValue { key: Text }
 
 // All the keys at or below a place that they disagree about, by what each takes it to be. A place
 // inside this one isn't reported again, which keeps a report in proportion to its input.
@@ -25,11 +29,15 @@ pub data Contradiction {
 pub data Gap { place: Text, last_index: Size, first_missing: Size, missing: Size }
 
 pub fn Problems.is_empty(self) -> Bool {
-  @bad_keys.is_empty() and @contradictions.is_empty() and @gaps.is_empty()
+  @bad_keys.is_empty()
+    and @bad_values.is_empty()
+    and @contradictions.is_empty()
+    and @gaps.is_empty()
 }
 
 internal fn Problems.sort(edit self) {
   @bad_keys.sort_by(bad => bad.key[..])
+  @bad_values.sort_by(bad => bad.key[..])
   @contradictions.sort_by(contradiction => contradiction.place[..])
   @gaps.sort_by(gap => gap.place[..])
 }
@@ -37,6 +45,7 @@ internal fn Problems.sort(edit self) {
 Problems is Shown {
   fn text(self) -> Text {
     var sentences = @bad_keys.map(bad => "{bad}")
+    sentences.append(@bad_values.map(bad => "{bad}"))
     sentences.append(@contradictions.map(contradiction => "{contradiction}"))
     sentences.append(@gaps.map(gap => "{gap}"))
     sentences.join("; ")
@@ -45,6 +54,10 @@ Problems is Shown {
 
 BadKey is Shown {
   fn text(self) -> Text { "the key {shown(@key)} {@fault.description}" }
+}
+
+BadValue is Shown {
+  fn text(self) -> Text { "the value at {shown(@key)} can't be read as JSON" }
 }
 
 Contradiction is Shown {
