@@ -1,0 +1,155 @@
+// Compares `restore` with rules that look at only two pairs at a time. There are few names, indexes
+// and values, so that pairs often collide.
+
+import flatdoc { Options, Pair, Problems }
+import json { Tree }
+
+table Part | word: Str | index: Int? {
+  a        | "a"       | none
+  b        | "b"       | none
+  first    | "0"       | 0
+  second   | "1"       | 1
+  fourth   | "3"       | 3
+}
+
+table Leaf     | source: Str {
+  one          | "1"
+  two          | "2"
+  empty_list   | "[]"
+  empty_object | `{}`
+}
+
+type Fact { path: List<Part>, leaf: Leaf }
+
+fn Fact.key(self) -> Text { @path.map(part => part.word).join(".") }
+
+fn Fact.pair(self) -> Pair {
+  (@key(), Tree.read_json(@leaf.source) else panic("a leaf's JSON is invalid"))
+}
+
+fn contradict(x: Fact, y: Fact) -> Bool {
+  for at in 0..min(x.path.size, y.path.size) {
+    if x.path[at] != y.path[at] {
+      return (x.path[at].index is none) != (y.path[at].index is none)
+    }
+  }
+
+  x.path.size != y.path.size or x.leaf != y.leaf
+}
+
+// Counts the list items that some index skips, and that no fact gives.
+fn count_missing(facts: [Fact]) -> Int {
+  var given = Set<(Text, Int)>(), skipped = Set<(Text, Int)>()
+  for fact in facts {
+    for at, part in fact.path {
+      index = part.index else continue
+      list = "{fact.path[..at]}"
+      given.add((list, index))
+      for before in 0..index { skipped.add((list, before)) }
+    }
+  }
+
+  skipped.difference(given).size
+}
+
+// Counts the values and the empty containers.
+fn count_leaves(tree: Tree) -> Int {
+  match tree {
+    :list(items) if items.size > 0 => items.sum(item => count_leaves(item))
+    :object(members) if members.values.size > 0 => members.values.sum(item => count_leaves(item))
+    else => 1
+  }
+}
+
+fn json_at(tree: Tree, path: [Part]) -> Text? {
+  part = path.first() else return tree.json()
+  index = part.index else return json_at(try tree.get(part.word), path[1..])
+  :list(items) = tree else return none
+  json_at(try items.get(index), path[1..])
+}
+
+type Outcome = restored(Tree) | refused(Problems)
+
+fn outcome(facts: [Fact], max_missing_items: Size) -> Outcome {
+  options = Options { index_style: :separated, max_missing_items }
+  var document = flatdoc.restore(facts.map(fact => fact.pair()), options) catch found {
+    return :refused(found)
+  }
+
+  document.sort()
+  :restored(document)
+}
+
+fn check_refusal(facts: [Fact], found: Problems) {
+  reports = found.contradictions.map(report => report.as_value + report.as_list + report.as_object)
+  for x in facts {
+    for y in facts {
+      if contradict(x, y) {
+        expect reports.count(keys => keys.has(x.key()) and keys.has(y.key())) == 1
+      }
+    }
+  }
+
+  for keys in reports {
+    named = facts.filter(fact => keys.has(fact.key()))
+    expect named.any(x => named.any(y => contradict(x, y)))
+  }
+
+  if reports.is_empty() {
+    expect found.gaps.sum(gap => gap.missing) == count_missing(facts)
+  }
+}
+
+fn check(facts: [Fact], max_missing_items: Size) {
+  is_consistent = facts.all(x => facts.all(y => not contradict(x, y)))
+  is_acceptable = is_consistent and count_missing(facts) <= max_missing_items
+  answer = outcome(facts, max_missing_items)
+  expect (answer is :restored(_)) == is_acceptable
+
+  match answer {
+    :refused(found) => check_refusal(facts, found)
+    :restored(document) if facts.is_empty() => expect document.json() == `{}`
+    :restored(document) => {
+      for fact in facts { expect json_at(document, fact.path) == fact.leaf.source }
+      places = Set.of(facts.map(fact => fact.key()))
+      expect count_leaves(document) == places.size + count_missing(facts)
+    }
+  }
+
+  for at in 0..facts.size {
+    expect outcome(facts[at..] + facts[..at].reversed(), max_missing_items) == answer
+  }
+}
+
+test "any three short paths agree with the model" {
+  parts: List<Part> = [:a, :first, :second]
+  var facts: List<Fact> = [Fact { path: [], leaf: :one }]
+  for part in parts {
+    facts.push(Fact { path: [part], leaf: :one })
+    facts.push(Fact { path: [part], leaf: :empty_list })
+    for next in parts { facts.push(Fact { path: [part, next], leaf: :two }) }
+  }
+
+  max_missing_items = each(0, 1)
+  for x in facts {
+    for y in facts {
+      for z in facts { check([x, y, z], max_missing_items) }
+    }
+  }
+}
+
+// The sizes keep the model's search over all couples of facts quick.
+type FewFacts = List<Fact> where it.size <= 12 and it.all(fact => fact.path.size <= 6)
+
+test "any facts agree with the model" (facts: FewFacts, max_missing_items: u8) {
+  check(facts, max_missing_items)
+
+  // Most random facts contradict one another, so try a set that doesn't too.
+  var consistent = List<Fact>()
+  for fact in facts {
+    if consistent.all(kept => not contradict(kept, fact)) { consistent.push(fact) }
+  }
+
+  check(consistent, count_missing(consistent))
+  check(consistent, max_missing_items)
+}
