@@ -3,6 +3,8 @@
 // A name is written as it is unless it could be misread. Then it goes in double quotes, and each
 // quote inside it is doubled: `hosts."example.com".ports[0]`. The empty key is the whole document.
 
+part proofs/keys
+
 import ./options { Options }
 
 // One level of a path: a member of an object, or an item of a list.
@@ -20,13 +22,22 @@ pub table KeyFault | description: Str {
 }
 
 pub fn write_key(path: [Step], options: Options) -> Text {
+  claim result.bytes == key_spelling(path, options)
+
   var key = ""
-  for step in path { add_step(edit key, step, options) }
+  for at, step in path {
+    invariant key.bytes == key_spelling(path[..at], options)
+
+    add_step(edit key, step, options)
+  }
+
   key
 }
 
 // No step is spelled as nothing, so only the first one finds the key empty.
 pub fn add_step(edit key: Text, step: Step, options: Options) {
+  claim key.bytes == old key.bytes + step_spelling(step, old key.size == 0, options)
+
   if step is :index(index) and options.index_style is :brackets {
     key.push('[')
     key.add_int(index)
@@ -43,6 +54,8 @@ pub fn add_step(edit key: Text, step: Step, options: Options) {
 }
 
 fn needs_quotes(name: Str, options: Options) -> Bool {
+  claim result == not is_plain(name, options)
+
   if name.is_empty() or name[0] == '"' or is_bare_index(name, options) { return true }
 
   // A separator can also begin inside the name and end after it, as "__" does after "a_".
@@ -50,14 +63,40 @@ fn needs_quotes(name: Str, options: Options) -> Bool {
 }
 
 fn add_quoted(edit key: Text, name: Str) {
+  claim key.bytes == old key.bytes + ['"'] + doubled(name) + ['"']
+
   key.push('"')
   key.add(name.replace("\"", "\"\""))
   key.push('"')
 }
 
 pub fn read_key(key: Str, options: Options) -> List<Step> fails KeyFault {
+  claim every written: List<Step> {
+    if key.bytes == key_spelling(written, options) and written.size <= options.max_depth {
+      succeeds and result == written
+    }
+  }
+
   var path = List<Step>(), at: Size = 0
   while at < key.size {
+    decreases key.size - at
+    invariant every written: List<Step> {
+      if key.bytes == key_spelling(written, options) {
+        path.size <= written.size
+          and path == written[..path.size]
+          and at == key_spelling(path, options).size
+      }
+    }
+
+    prove every written: List<Step> {
+      if key.bytes == key_spelling(written, options) {
+        path.size < written.size
+          and stands_at(key, at, step_spelling(written[path.size], at == 0, options), options)
+      }
+    } by {
+      if path.size < written.size { step_stands(written, path.size, options) }
+    }
+
     if path.size == options.max_depth { fail :too_deep }
     (step, end) = read_step(key, at, options)
     path.push(step)
@@ -69,21 +108,70 @@ pub fn read_key(key: Str, options: Options) -> List<Step> fails KeyFault {
 
 // Like the readers below, this returns what it read and where that ends.
 fn read_step(key: Str, at: Size, options: Options) -> (Step, Size) fails KeyFault {
+  require at < key.size
+  claim if succeeds { at < result.1 <= key.size }
+  claim every step: Step {
+    if stands_at(key, at, step_spelling(step, at == 0, options), options) {
+      succeeds and result.0 == step and result.1 == at + step_spelling(step, at == 0, options).size
+    }
+  }
+
   if opens_bracket(key, at, options) { return read_bracketed(key, at) }
   if at > 0 and not key.bytes[at..].starts_with(options.separator) { fail :no_separator }
 
   start = if at == 0 { 0 } else { at + options.separator.size }
+  prove every step: Step {
+    if stands_at(key, at, step_spelling(step, at == 0, options), options) {
+      stands_at(key, start, word(step, options), options)
+        and (key.get(start) == '"') == (step is :name(name) and not is_plain(name, options))
+    }
+  } by {
+    if step is :index(index) { index_digits(index) }
+  }
+
+  prove every name: Text {
+    if stands_at(key, start, ['"'] + doubled(name) + ['"'], options) {
+      unquoted(key, start + 1) is some(found)
+        and found.0 == name.bytes
+        and found.1 == start + doubled(name).size + 2
+    }
+  } by {
+    if stands_at(key, start, ['"'] + doubled(name) + ['"'], options) {
+      quoted_reads_back(key, start + 1, name)
+    }
+  }
+
   if key.get(start) == '"' { read_quoted(key, start) } else { read_bare(key, start, options) }
 }
 
 fn read_bracketed(key: Str, start: Size) -> (Step, Size) fails KeyFault {
+  require start < key.size
+  claim if succeeds { start < result.1 <= key.size }
+  claim every index: Size {
+    if appears_at(key, ['['] + decimal(index) + [']'], start) {
+      succeeds and result.0 == :index(index) and result.1 == start + decimal(index).size + 2
+    }
+  }
+
   size = key.bytes[start + 1..].find(']') else fail :unclosed_bracket
   (:index(read_index(key.bytes[start + 1..start + 1 + size])), start + size + 2)
 }
 
 fn read_quoted(key: Str, start: Size) -> (Step, Size) fails KeyFault {
+  require start < key.size
+  claim if succeeds { start < result.1 <= key.size }
+  claim if unquoted(key, start + 1) is some(found) {
+    succeeds and result.0 is :name(text) and text.bytes == found.0 and result.1 == found.1
+  }
+
   var name = "", at = start + 1
   loop {
+    decreases key.size - at
+    invariant start < at <= key.size
+    invariant if unquoted(key, start + 1) is some(found) {
+      unquoted(key, at) is some(rest) and found.0 == name.bytes + rest.0 and found.1 == rest.1
+    }
+
     size = key.bytes[at..].find('"') else fail :unclosed_quote
     name.add(key[at..at + size])
     at += size + 1
@@ -95,6 +183,20 @@ fn read_quoted(key: Str, start: Size) -> (Step, Size) fails KeyFault {
 }
 
 fn read_bare(key: Str, start: Size, options: Options) -> (Step, Size) fails KeyFault {
+  require start <= key.size
+  claim if succeeds { start < result.1 <= key.size }
+  claim every name: Text {
+    if is_plain(name, options) and stands_at(key, start, name, options) {
+      succeeds and result.0 == :name(name) and result.1 == start + name.size
+    }
+  }
+
+  claim every index: Size {
+    if options.index_style is :separated and stands_at(key, start, decimal(index), options) {
+      succeeds and result.0 == :index(index) and result.1 == start + decimal(index).size
+    }
+  }
+
   end = bare_end(key, start, options)
   if end == start { fail :empty_name }
 
@@ -104,6 +206,10 @@ fn read_bare(key: Str, start: Size, options: Options) -> (Step, Size) fails KeyF
 
 // A leading zero is refused because `codes.007` is as likely to be a name that lacks its quotes.
 fn read_index(digits: [u8]) -> Size fails KeyFault {
+  claim every index: Size {
+    if digits == decimal(index) { succeeds and result == index }
+  }
+
   if digits.is_empty() or not digits.all(byte => byte.is_digit()) { fail :bad_index }
   if digits[0] == '0' and digits.size > 1 { fail :bad_index }
 
@@ -117,6 +223,10 @@ fn is_bare_index(word: [u8], options: Options) -> Bool {
 
 // Returns where the unquoted name or index that begins at `start` ends.
 fn bare_end(key: [u8], start: Size, options: Options) -> Size {
+  require start <= key.size
+  claim start <= result <= key.size and (result == key.size or starts_step(key, result, options))
+  claim every at in start..result { not starts_step(key, at, options) }
+
   for at in start..key.size {
     if opens_bracket(key, at, options) or key[at..].starts_with(options.separator) { return at }
   }

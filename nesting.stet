@@ -1,6 +1,7 @@
 // Rebuilds a document from the top down, by sharing each place's pairs out among its members or
 // items. A place is judged with all of its pairs in hand, so their order can't affect the verdict.
 
+import cost
 import json { Tree }
 import ./keys { Step }
 import ./options { Options }
@@ -55,6 +56,8 @@ fn Builder.build(edit self, group: [Size], depth: Size) -> Tree {
   }
 
   if found.values.first() is some(at) { return @entries[at].value }
+
+  // allow(may-not-terminate): each level uses up a step of its paths, which max_depth limits.
   if not found.items.is_empty() { return @build_list(group, found.items, depth) }
 
   var members = List<(Str, Tree)>()
@@ -86,6 +89,13 @@ fn lay_out(
   last_index: Size,
   edit allowance: Allowance,
 ) -> List<Tree>? {
+  spec skipped = last_index + 1 - old items.size
+  claim (result is none) == (skipped > old allowance.left)
+  claim if result is none { cost.memory() <= 0 and allowance.is_exceeded }
+  claim if result is some(list) {
+    list.size + allowance.left == old items.size + old allowance.left
+  }
+
   missing = last_index + 1 - items.size
   if missing > allowance.left {
     allowance.is_exceeded = true

@@ -1,7 +1,7 @@
 // Keeps a document in a store that holds only text, and reads it back after two edits.
 
-import json
 import flatdoc { Options }
+import json
 
 const source = `{"hosts":{"example.com":{"ports":[80,443]}},"pages":{"404":"lost.html"},"tags":[]}`
 

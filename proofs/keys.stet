@@ -1,0 +1,126 @@
+// The spelling of a key, as the claims in keys.stet use it, and the proof that it reads back.
+
+part of keys
+
+// No name or index is ever misread.
+pub proof fn key_reads_back(path: [Step], options: Options) {
+  require path.size <= options.max_depth
+  claim read_key(write_key(path, options), options) == path
+}
+
+spec fn key_spelling(path: [Step], options: Options) -> [u8] {
+  claim result.size >= path.size
+
+  last = path.last() else return []
+  key_spelling(path[..path.size - 1], options) + step_spelling(last, path.size == 1, options)
+}
+
+spec fn step_spelling(step: Step, is_first: Bool, options: Options) -> [u8] {
+  claim result.size > 0
+
+  if step is :index(index) and options.index_style is :brackets {
+    return ['['] + decimal(index) + [']']
+  }
+
+  if is_first { word(step, options) } else { options.separator.bytes + word(step, options) }
+}
+
+// A step that isn't in brackets, without the separator before it.
+spec fn word(step: Step, options: Options) -> [u8] {
+  claim result.size > 0
+
+  match step {
+    :index(index) => decimal(index)
+    :name(name) => if is_plain(name, options) { name.bytes } else { ['"'] + doubled(name) + ['"'] }
+  }
+}
+
+spec fn is_plain(name: [u8], options: Options) -> Bool {
+  name.size > 0
+    and name[0] != '"'
+    and not (options.index_style is :separated and is_digits(name))
+    and every at in 0..name.size { not starts_step(name + options.separator.bytes, at, options) }
+}
+
+spec fn is_digits(text: [u8]) -> Bool {
+  every byte in text { '0' <= byte <= '9' }
+}
+
+spec fn doubled(name: [u8]) -> [u8] { name.replace(['"'], ['"', '"']) }
+
+spec fn starts_step(key: [u8], at: Int, options: Options) -> Bool {
+  (options.index_style is :brackets and key.get(at) == '[')
+    or appears_at(key, options.separator, at)
+}
+
+// Whether `text` is at `at`, followed by another step or by the end of the key.
+spec fn stands_at(key: [u8], at: Int, text: [u8], options: Options) -> Bool {
+  appears_at(key, text, at)
+    and (at + text.size == key.size or starts_step(key, at + text.size, options))
+}
+
+// The quoted name whose contents begin at `at`, and where its closing quote ends.
+spec fn unquoted(key: [u8], at: Int) -> ([u8], Int)? {
+  decreases key.size - at
+
+  if not (0 <= at <= key.size) { return none }
+  quote = at + (try key[at..].find('"'))
+  if key.get(quote + 1) != '"' { return (key[at..quote], quote + 1) }
+  rest = try unquoted(key, quote + 2)
+  (key[at..quote] + ['"'] + rest.0, rest.1)
+}
+
+proof fn quoted_reads_back(key: [u8], at: Int, name: [u8]) {
+  decreases name.size
+  require appears_at(key, doubled(name), at)
+  require key.get(at + doubled(name).size) == '"', key.get(at + doubled(name).size + 1) != '"'
+  claim unquoted(key, at) is some(found)
+    and found.0 == name
+    and found.1 == at + doubled(name).size + 1
+
+  if name.find_bytes(['"']) is some(quote) {
+    spec rest = name[quote + 1..]
+    prove doubled(name) == name[..quote] + ['"', '"'] + doubled(rest)
+    prove every i in 0..quote { name[i] != '"' } by { prove not appears_at(name, ['"'], i) }
+    prove key[at..at + quote] == name[..quote]
+    prove key[at + quote] == '"' and key[at + quote + 1] == '"'
+    prove key[at..].find('"') == quote
+    prove appears_at(key, doubled(rest), at + quote + 2)
+    quoted_reads_back(key, at + quote + 2, rest)
+    prove name == name[..quote] + ['"'] + rest
+  } else {
+    prove doubled(name) == name
+    prove every i in 0..name.size { name[i] != '"' } by { prove not appears_at(name, ['"'], i) }
+    prove key[at..at + name.size] == name
+    prove key[at..].find('"') == name.size
+  }
+}
+
+proof fn index_digits(index: Size) {
+  claim decimal(index).size > 0 and is_digits(decimal(index))
+  claim decimal(index).parse_digits(10) == some(index)
+  claim decimal(index)[0] != '0' or decimal(index).size == 1
+
+  number_reads_back(index, 0)
+}
+
+// In a path's key, each step stands just after the steps before it.
+proof fn step_stands(path: [Step], count: Int, options: Options) {
+  decreases path.size
+  require 0 <= count < path.size
+  claim stands_at(
+    key_spelling(path, options),
+    key_spelling(path[..count], options).size,
+    step_spelling(path[count], count == 0, options),
+    options,
+  )
+
+  spec before = path[..path.size - 1]
+  if count < before.size {
+    step_stands(before, count, options)
+    prove before[..count] == path[..count]
+    spec last = step_spelling(path[path.size - 1], false, options)
+    prove key_spelling(path, options) == key_spelling(before, options) + last
+    prove starts_step(key_spelling(path, options), key_spelling(before, options).size, options)
+  }
+}
