@@ -25,11 +25,7 @@ pub fn write_key(path: [Step], options: Options) -> Text {
   claim result.bytes == key_spelling(path, options)
 
   var key = ""
-  for at, step in path {
-    invariant key.bytes == key_spelling(path[..at], options)
-
-    add_step(edit key, step, options)
-  }
+  for step in path { add_step(edit key, step, options) }
 
   key
 }
@@ -120,15 +116,8 @@ fn read_step(key: Str, at: Size, options: Options) -> (Step, Size) fails KeyFaul
   if at > 0 and not key.bytes[at..].starts_with(options.separator) { fail :no_separator }
 
   start = if at == 0 { 0 } else { at + options.separator.size }
-  prove every step: Step {
-    if stands_at(key, at, step_spelling(step, at == 0, options), options) {
-      stands_at(key, start, word(step, options), options)
-        and (key.get(start) == '"') == (step is :name(name) and not is_plain(name, options))
-    }
-  } by {
-    if step is :index(index) { index_digits(index) }
-  }
 
+  // What follows a closing quote is never another quote, so a quoted name ends where it should.
   prove every name: Text {
     if stands_at(key, start, ['"'] + doubled(name) + ['"'], options) {
       unquoted(key, start + 1) is some(found)

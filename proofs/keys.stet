@@ -80,28 +80,11 @@ proof fn quoted_reads_back(key: [u8], at: Int, name: [u8]) {
 
   if name.find_bytes(['"']) is some(quote) {
     spec rest = name[quote + 1..]
-    prove doubled(name) == name[..quote] + ['"', '"'] + doubled(rest)
     prove every i in 0..quote { name[i] != '"' } by { prove not appears_at(name, ['"'], i) }
-    prove key[at..at + quote] == name[..quote]
-    prove key[at + quote] == '"' and key[at + quote + 1] == '"'
-    prove key[at..].find('"') == quote
-    prove appears_at(key, doubled(rest), at + quote + 2)
     quoted_reads_back(key, at + quote + 2, rest)
-    prove name == name[..quote] + ['"'] + rest
   } else {
-    prove doubled(name) == name
     prove every i in 0..name.size { name[i] != '"' } by { prove not appears_at(name, ['"'], i) }
-    prove key[at..at + name.size] == name
-    prove key[at..].find('"') == name.size
   }
-}
-
-proof fn index_digits(index: Size) {
-  claim decimal(index).size > 0 and is_digits(decimal(index))
-  claim decimal(index).parse_digits(10) == some(index)
-  claim decimal(index)[0] != '0' or decimal(index).size == 1
-
-  number_reads_back(index, 0)
 }
 
 // In a path's key, each step stands just after the steps before it.
@@ -116,11 +99,5 @@ proof fn step_stands(path: [Step], count: Int, options: Options) {
   )
 
   spec before = path[..path.size - 1]
-  if count < before.size {
-    step_stands(before, count, options)
-    prove before[..count] == path[..count]
-    spec last = step_spelling(path[path.size - 1], false, options)
-    prove key_spelling(path, options) == key_spelling(before, options) + last
-    prove starts_step(key_spelling(path, options), key_spelling(before, options).size, options)
-  }
+  if count < before.size { step_stands(before, count, options) }
 }
