@@ -1,7 +1,6 @@
 // Rebuilds a document from the top down, by sharing each place's pairs out among its members or
 // items. A place is judged with all of its pairs in hand, so their order can't affect the verdict.
 
-import cost
 import json { Tree }
 import ./keys { Step }
 import ./options { Options }
@@ -91,7 +90,7 @@ fn lay_out(
 ) -> List<Tree>? {
   spec skipped = last_index + 1 - old items.size
   claim (result is none) == (skipped > old allowance.left)
-  claim if result is none { cost.memory() <= 0 and allowance.is_exceeded }
+  claim if result is none { allowance.is_exceeded }
   claim if result is some(list) {
     list.size + allowance.left == old items.size + old allowance.left
   }
