@@ -210,3 +210,8 @@ test "a key of a million levels is refused" {
   key = "[0]".repeat(1_000_000)
   expect problems_of([(key, :null)]) == Problems { bad_keys: [BadKey { key, fault: :too_deep }] }
 }
+
+test "a long list comes back from its pairs in reverse" {
+  document = Tree.list(List.filled_by(200_000, at => json.from_int(at)))
+  expect restore(flatten(document).reversed()) == document
+}
