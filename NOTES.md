@@ -13,3 +13,12 @@ SPEC.md leaves these open. Each has the answer that the package gives today.
 3. The order of my pairs changes nothing but the order of an object's members.
 4. Keys that contradict one another are reported together, and none of them silently wins.
 5. A huge index is refused, and never costs me memory.
+
+## Other rules
+- `{}` flattens to no pairs, and no pairs restore to `{}`. Any other document without members or items has one pair, whose key is empty.
+- `[]` and `{}` count as values, so `a = []` contradicts `a[0] = 1`. So does a value that the depth limit kept together, with any key below it.
+- A pair that's repeated with the same value is accepted. Values are compared as written, so `1` and `1.0` differ.
+- Needless quotes are accepted, so `"a"` and `a` are the same place.
+- An empty name without quotes (`a..b`) and an index with a leading zero (`a[01]`, or `a.01` in the separated style) are refused.
+- Nothing inside a contradicted place is reported separately. Its keys are all in that one report, and any further problem among them shows once it's settled.
+- A key that can't be read gives no item, so its list may be reported as having a gap too.
