@@ -131,6 +131,15 @@ test "missing items become null, up to a limit that all lists share" {
   expect_problems(lines, Problems { gaps }, Options { max_missing_items: each(0, 1, 2) })
 }
 
+test "a list that the limit covers is reported with one that it doesn't" {
+  gaps: List<Gap> = [
+    Gap { place: "a", last_index: 10_000_000, first_missing: 0, missing: 10_000_000 },
+    Gap { place: "b", last_index: 4_000_000_000, first_missing: 0, missing: 4_000_000_000 },
+  ]
+  options = Options { max_missing_items: 10_000_000 }
+  expect_problems(["a[10000000]=1", "b[4000000000]=1"], Problems { gaps }, options)
+}
+
 test "problems of every kind are reported at once" {
   expect_problems(
     ["z[1]=1", "y[=1", "x=1", "x=2", "z[2].a=1", "z[2].a.b=1", "a..b=1", "b[3]=1"],

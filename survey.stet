@@ -1,0 +1,68 @@
+// Finds the contradictions and gaps among some entries, without building anything.
+
+import ./groups { Branches, Entry, Role }
+import ./keys
+import ./options { Options }
+import ./problems { Contradiction, Gap, Problems }
+
+// Missing items are counted up to here, which is far more than can be allowed.
+const max_count = 1 << 56
+
+// Adds the problems at or below the group's place to `found`, and returns how many list items are
+// missing there. Nothing inside a contradicted place is looked at.
+pub fn survey(group: [read Entry], depth: Size, options: Options, edit found: Problems) -> Size {
+  if groups.is_contradictory(group, depth) {
+    found.contradictions.push(contradiction(group, depth, options))
+    return 0
+  }
+
+  branches = groups.divide(group, depth)
+  var missing_inside: Size = 0
+  for _, inner in branches {
+    missing_inside = min(missing_inside + survey(inner, depth + 1, options, edit found), max_count)
+  }
+
+  size = groups.list_size(branches)
+  if size <= branches.size { return missing_inside }
+
+  missing = size - branches.size
+  found.gaps.push(Gap {
+    place: place_of(group, depth, options),
+    last_index: size - 1,
+    first_missing: first_missing(branches),
+    missing,
+  })
+
+  min(missing + missing_inside, max_count)
+}
+
+fn first_missing(branches: Branches) -> Size {
+  for index in 0..branches.size {
+    if not branches.has(:index(index)) { return index }
+  }
+
+  branches.size
+}
+
+fn contradiction(group: [read Entry], depth: Size, options: Options) -> Contradiction {
+  Contradiction {
+    place: place_of(group, depth, options),
+    as_value: sorted_keys(group, depth, :value),
+    as_list: sorted_keys(group, depth, :list),
+    as_object: sorted_keys(group, depth, :object),
+  }
+}
+
+fn sorted_keys(group: [read Entry], depth: Size, role: Role) -> List<Text> {
+  var sorted = List<Text>()
+  for entry in group {
+    if entry.role(depth) == role { sorted.push(entry.key) }
+  }
+
+  sorted.sort()
+  sorted
+}
+
+fn place_of(group: [read Entry], depth: Size, options: Options) -> Text {
+  keys.write_key(group[0].path[..depth], options)
+}
