@@ -4,7 +4,7 @@
 SPEC.md leaves these open. Each has the answer that the package gives today.
 
 - **Does the depth limit refuse a deeper document, or stop flattening it?** It stops. What lies below the limit stays together as one value, so nothing is lost. Restoring refuses a key with more steps than the limit, which flattening never writes.
-- **How large is a huge index?** There's no fixed number, since one would keep some long list from coming back. An index is refused when the pairs don't supply the items before it. A caller who expects gaps says how many may be filled with null.
+- **How large is a huge index?** An index is refused when the pairs don't supply the items before it, so a complete list of any length comes back. A caller who expects gaps says how many may be filled with null, but never gets more than 10,000,000 (about 320 MB). A larger `max_missing_items` counts as that, and isn't an error.
 - **Does "the original" include the order of an object's members?** Only if the pairs keep their order, since keys don't record it. Lists always keep theirs.
 
 ## Rules that must always hold
@@ -12,7 +12,7 @@ SPEC.md leaves these open. Each has the answer that the package gives today.
 2. No name is ever misread, and no two places in my document share a key.
 3. The order of my pairs changes nothing but the order of an object's members.
 4. Keys that contradict one another are reported together, and none of them silently wins.
-5. A huge index is refused, and never costs me memory.
+5. A huge index is refused, and never costs me memory, whatever options I chose. No gap is filled in a document that's refused.
 
 ## Other rules
 - `{}` flattens to no pairs, and no pairs restore to `{}`. Any other document without members or items has one pair, whose key is empty.

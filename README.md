@@ -44,7 +44,7 @@ The options can be left out. Restore with the same ones that you flattened with,
 | `separator` | `"."` | Any text that isn't empty and has no digit, `"` or `[`. Check one from outside with `flatdoc.Separator.of(text)`. |
 | `index_style` | `:brackets` | `tags[0]`, or with `:separated`, `tags.0`. |
 | `max_depth` | 100 | The most names and indexes in a key, from 1 to 10,000. What lies deeper stays together as one value. |
-| `max_missing_items` | 0 | How many list items that no key gives may be restored as null, in the whole document. |
+| `max_missing_items` | 0 | How many list items that no key gives may be restored as null, in the whole document. Anything above 10,000,000 (about 320 MB) counts as 10,000,000. |
 
 ## Keys
 A name that could be misread is escaped by putting it in double quotes, and doubling any quote inside it. That's a name that is empty, starts with a quote, or holds or runs into the separator. With `:brackets` it's also one that holds `[`, and with `:separated`, one made of digits. So `{"404":1}` has the key `"404"` there, and never comes back as a list.

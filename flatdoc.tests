@@ -115,8 +115,17 @@ test "contradictions inside one another are reported as one" {
 test "a huge index is refused" {
   last_index = each(4_000_000_000, 1 << 56)
   gap = Gap { place: "a", last_index, first_missing: 1, missing: last_index - 1 }
-  options = Options { max_missing_items: each(0, 1000) }
+  options = Options { max_missing_items: each(0, 1000, 1 << 40, 1 << 56) }
   expect_problems(["a[0]=1", "a[{last_index}]=1"], Problems { gaps: [gap] }, options)
+}
+
+test "no option allows over 10,000,000 missing items" {
+  options = Options { max_missing_items: 1 << 40 }
+  expect restore(pairs_of(["a[10000000]=1"]), options).list_at("a")?.size == 10_000_001
+  expect problems_of(pairs_of(["a[10000000]=1", "b[1]=1"]), options).gaps.size == 2
+  expect "{problems_of(pairs_of(["a[10000001]=1"]), options)}"
+    == `"a" has index 10000001 but lacks 10,000,001 items before it, starting at 0 `
+      + "(too many for max_missing_items)"
 }
 
 test "missing items become null, up to a limit that all lists share" {

@@ -31,7 +31,7 @@ pub fn restore(pairs: [(Text, Tree)], options: Options, take found: Problems) ->
 
   // All lists share the allowance, so no gap is filled until every one has been counted.
   missing = survey(group, 0, options, edit found)
-  if missing <= options.max_missing_items { found.gaps.clear() }
+  if missing <= options.allowance() { found.gaps.clear() }
   if found.is_empty() { return nest(group, 0, fills_gaps: true) else never }
 
   found.sort()

@@ -12,15 +12,22 @@ pub const deepest = 10_000
 
 pub type Depth = Int where 1 <= it <= deepest
 
+// Each null takes 32 bytes, so without this ceiling a caller who allowed any number of missing
+// items would let one short key use up the machine's memory.
+pub const most_missing_items = 10_000_000
+
 // Restore pairs with the same options that flattened them.
 pub data Options {
   separator: Separator = ".",
   index_style: IndexStyle = :brackets,
   // The most names and indexes that one key may have. The default is that of `json.parse`.
   max_depth: Depth = 100,
-  // How many list items that no key gives may be restored as null, in the whole document.
+  // How many list items that no key gives may be restored as null, in the whole document. More
+  // than 10,000,000 are never allowed.
   max_missing_items: Size = 0,
 }
+
+internal fn Options.allowance(self) -> Size { min(@max_missing_items, most_missing_items) }
 
 fn is_separator(text: Str) -> Bool {
   not text.is_empty() and text.bytes.all(byte => byte is not '"' | '[' | '0'..='9')

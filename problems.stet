@@ -2,6 +2,7 @@
 
 import json
 import ./keys { KeyFault }
+import ./options { most_missing_items }
 
 // Why pairs were refused. Each list is sorted, so the order of the pairs makes no difference.
 pub data Problems {
@@ -76,8 +77,9 @@ Contradiction is Shown {
 
 Gap is Shown {
   fn text(self) -> Text {
+    advice = if @missing > most_missing_items { "too many for" } else { "see" }
     "{shown_place(@place)} has index {@last_index} but lacks {@missing.with_noun("item", "items")}"
-      + " before it, starting at {@first_missing} (see max_missing_items)"
+      + " before it, starting at {@first_missing} ({advice} max_missing_items)"
   }
 }
 
