@@ -13,6 +13,7 @@ SPEC.md leaves these open. Each has the answer that the package gives today.
 3. The order of my pairs changes nothing but the order of an object's members.
 4. Keys that contradict one another are reported together, and none of them silently wins.
 5. A huge index is refused, and never costs me memory, whatever options I chose. No gap is filled in a document that's refused.
+6. A report of problems stays in proportion to my pairs.
 
 ## Other rules
 - `{}` flattens to no pairs, and no pairs restore to `{}`. Any other document without members or items has one pair, whose key is empty.

@@ -149,6 +149,35 @@ test "a list that the limit covers is reported with one that it doesn't" {
   expect_problems(["a[10000000]=1", "b[4000000000]=1"], Problems { gaps }, options)
 }
 
+test "gaps inside one another are reported as one" {
+  lines = ["a[1].b[2]=1", "a[2][0][5]=1"]
+  outer = Gap { place: "a", last_index: 2, first_missing: 0, missing: 1, missing_inside: 7 }
+  expect_problems(lines, Problems { gaps: [outer] }, Options { max_missing_items: each(0, 7) })
+  expect restore(pairs_of(lines), Options { max_missing_items: 8 }) succeeds
+  expect message_for(lines)
+    == `"a" has index 2 but lacks 1 item before it, starting at 0, `
+      + "and 7 more in lists inside it (see max_missing_items)"
+}
+
+test "the count of missing items can't overflow" {
+  key = "[{1 << 56}]".repeat(200)
+  all = 1 << 56
+  outer = Gap { place: "", last_index: all, first_missing: 0, missing: all, missing_inside: all }
+  expect_problems(["{key}=1"], Problems { gaps: [outer] }, Options { max_depth: 200 })
+}
+
+test "a key with a gap at every level is reported once" {
+  (name, levels) = each(("", 10_000), ("n".repeat(1_000_000), 99))
+  found = problems_of([(name + "[1]".repeat(levels), :null)], Options {
+    max_depth: levels + name.size.sign(),
+  })
+
+  expect found.gaps == [
+    Gap { place: name, last_index: 1, first_missing: 0, missing: 1, missing_inside: levels - 1 },
+  ]
+  expect "{found}".size < name.size + 200
+}
+
 test "problems of every kind are reported at once" {
   expect_problems(
     ["z[1]=1", "y[=1", "x=1", "x=2", "z[2].a=1", "z[2].a.b=1", "a..b=1", "b[3]=1"],

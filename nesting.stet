@@ -30,7 +30,7 @@ pub fn restore(pairs: [(Text, Tree)], options: Options, take found: Problems) ->
   if found.is_empty() and nest(group, 0, fills_gaps: false) is some(document) { return document }
 
   // All lists share the allowance, so no gap is filled until every one has been counted.
-  missing = survey(group, 0, options, edit found)
+  missing = survey(group, 0, is_below_gap: false, options, edit found)
   if missing <= options.allowance() { found.gaps.clear() }
   if found.is_empty() { return nest(group, 0, fills_gaps: true) else never }
 

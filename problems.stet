@@ -27,7 +27,15 @@ pub data Contradiction {
 }
 
 // The list at `place` has an item at `last_index`, but no key gives `missing` of those before it.
-pub data Gap { place: Text, last_index: Size, first_missing: Size, missing: Size }
+pub data Gap {
+  place: Text,
+  last_index: Size,
+  first_missing: Size,
+  missing: Size,
+  // How many more are missing from the lists inside this one, counted up to 2^56. Those aren't
+  // reported again, since one key could then be repeated for each of its levels.
+  missing_inside: Size = 0,
+}
 
 pub fn Problems.is_empty(self) -> Bool {
   @bad_keys.is_empty()
@@ -77,9 +85,15 @@ Contradiction is Shown {
 
 Gap is Shown {
   fn text(self) -> Text {
-    advice = if @missing > most_missing_items { "too many for" } else { "see" }
+    inside = if @missing_inside == 0 {
+      ""
+    } else {
+      ", and {@missing_inside.with_commas()} more in lists inside it"
+    }
+
+    advice = if @missing + @missing_inside > most_missing_items { "too many for" } else { "see" }
     "{shown_place(@place)} has index {@last_index} but lacks {@missing.with_noun("item", "items")}"
-      + " before it, starting at {@first_missing} ({advice} max_missing_items)"
+      + " before it, starting at {@first_missing}{inside} ({advice} max_missing_items)"
   }
 }
 

@@ -9,29 +9,39 @@ import ./problems { Contradiction, Gap, Problems }
 const max_count = 1 << 56
 
 // Adds the problems at or below the group's place to `found`, and returns how many list items are
-// missing there. Nothing inside a contradicted place is looked at.
-pub fn survey(group: [read Entry], depth: Size, options: Options, edit found: Problems) -> Size {
+// missing there. Nothing inside a contradicted place is looked at, and a gap inside a list that has
+// one is only counted.
+pub fn survey(
+  group: [read Entry],
+  depth: Size,
+  is_below_gap: Bool,
+  options: Options,
+  edit found: Problems,
+) -> Size {
   if groups.is_contradictory(group, depth) {
     found.contradictions.push(contradiction(group, depth, options))
     return 0
   }
 
   branches = groups.divide(group, depth)
+  size = groups.list_size(branches)
+  missing = max(size - branches.size, 0)
+
   var missing_inside: Size = 0
   for _, inner in branches {
-    missing_inside = min(missing_inside + survey(inner, depth + 1, options, edit found), max_count)
+    more = survey(inner, depth + 1, is_below_gap or missing > 0, options, edit found)
+    missing_inside = min(missing_inside + more, max_count)
   }
 
-  size = groups.list_size(branches)
-  if size <= branches.size { return missing_inside }
-
-  missing = size - branches.size
-  found.gaps.push(Gap {
-    place: place_of(group, depth, options),
-    last_index: size - 1,
-    first_missing: first_missing(branches),
-    missing,
-  })
+  if missing > 0 and not is_below_gap {
+    found.gaps.push(Gap {
+      place: place_of(group, depth, options),
+      last_index: size - 1,
+      first_missing: first_missing(branches),
+      missing,
+      missing_inside,
+    })
+  }
 
   min(missing + missing_inside, max_count)
 }

@@ -1,7 +1,7 @@
 // Compares `restore` with rules that look at only two pairs at a time. There are few names, indexes
 // and values, so that pairs often collide.
 
-import flatdoc { Options, Pair, Problems }
+import flatdoc { Gap, Options, Pair, Problems }
 import json { Tree }
 
 table Part | word: Str | index: Int? {
@@ -22,6 +22,10 @@ table Leaf     | source: Str {
 type Fact { path: List<Part>, leaf: Leaf }
 
 fn Fact.key(self) -> Text { @path.map(part => part.word).join(".") }
+
+fn Fact.is_at_or_below(self, place: Str) -> Bool {
+  place.is_empty() or "{@key()}.".starts_with("{place}.")
+}
 
 fn Fact.pair(self) -> Pair {
   (@key(), Tree.read_json(@leaf.source) else panic("a leaf's JSON is invalid"))
@@ -80,6 +84,17 @@ fn outcome(facts: [Fact], max_missing_items: Size) -> Outcome {
   :restored(document)
 }
 
+fn check_gap(facts: [Fact], gap: Gap) {
+  is_given = List.filled_by(4, index => {
+    item = if gap.place.is_empty() { "{index}" } else { "{gap.place}.{index}" }
+    facts.any(fact => fact.is_at_or_below(item))
+  })
+
+  expect is_given.find_last_where(given => given) == gap.last_index
+  expect is_given.find(false) == gap.first_missing
+  expect is_given[..gap.last_index].count(given => not given) == gap.missing
+}
+
 fn check_refusal(facts: [Fact], found: Problems) {
   reports = found.contradictions.map(report => report.as_value + report.as_list + report.as_object)
   for x in facts {
@@ -95,8 +110,15 @@ fn check_refusal(facts: [Fact], found: Problems) {
     expect named.any(x => named.any(y => contradict(x, y)))
   }
 
+  // No key is named twice, as it would be if a place were reported along with one inside it.
+  for fact in facts {
+    expect found.gaps.count(gap => fact.is_at_or_below(gap.place)) <= 1
+    expect found.contradictions.count(report => fact.is_at_or_below(report.place)) <= 1
+  }
+
+  for gap in found.gaps { check_gap(facts, gap) }
   if reports.is_empty() {
-    expect found.gaps.sum(gap => gap.missing) == count_missing(facts)
+    expect found.gaps.sum(gap => gap.missing + gap.missing_inside) == count_missing(facts)
   }
 }
 
