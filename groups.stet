@@ -1,11 +1,14 @@
 // Shares pairs out among a place's members or items. A place is judged with all of its pairs in
 // hand, so their order can't affect the verdict.
 
+part proofs/groups
+
 import json { Tree }
 import ./keys { Step }
+import ./options { deepest }
 
 // A pair whose key has been read.
-pub data Entry { key: Str, path: List<Step>, value: read Tree }
+pub data Entry { key: Str, path: List<Step>, value: read Tree } where path.size <= deepest
 
 // The entries at or below one place. It goes with a depth, which is the number of steps to there.
 pub type Group = List<read Entry>
@@ -26,6 +29,8 @@ pub fn Entry.role(self, depth: Size) -> Role {
 
 // A pair that's merely repeated has only one meaning, so it contradicts nothing.
 pub fn is_contradictory(group: [read Entry], depth: Size) -> Bool {
+  claim result == not all_agree(group, depth)
+
   first = group.first() else return false
   role = first.role(depth)
   group[1..].any(
@@ -34,8 +39,12 @@ pub fn is_contradictory(group: [read Entry], depth: Size) -> Bool {
 }
 
 pub fn divide(group: [read Entry], depth: Size) -> Branches {
+  claim are_branches(result, group, depth)
+
   var branches = Branches()
-  for entry in group {
+  for at, entry in group {
+    invariant are_branches(branches, group[..at], depth)
+
     if entry.path.get(depth) is some(step) { branches.get_or_insert(step, []).push(entry) }
   }
 

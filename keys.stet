@@ -67,6 +67,7 @@ fn add_quoted(edit key: Text, name: Str) {
 }
 
 pub fn read_key(key: Str, options: Options) -> List<Step> fails KeyFault {
+  claim if succeeds { result.size <= options.max_depth }
   claim every written: List<Step> {
     if key.bytes == key_spelling(written, options) and written.size <= options.max_depth {
       succeeds and result == written

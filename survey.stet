@@ -1,6 +1,8 @@
 // Finds the contradictions and gaps among some entries, without building anything.
 
-import ./groups { Branches, Entry, Role }
+part proofs/survey
+
+import ./groups { Branches, Entry, Role, below, contradict, is_consistent }
 import ./keys
 import ./options { Options }
 import ./problems { Contradiction, Gap, Problems }
@@ -18,6 +20,10 @@ pub fn survey(
   options: Options,
   edit found: Problems,
 ) -> Size {
+  claim (old found.contradictions).is_prefix_of(found.contradictions)
+  claim if is_consistent(group, depth) { found.contradictions == old found.contradictions }
+  claim are_reported(group, depth, found.contradictions)
+
   if groups.is_contradictory(group, depth) {
     found.contradictions.push(contradiction(group, depth, options))
     return 0
@@ -28,11 +34,19 @@ pub fn survey(
   missing = max(size - branches.size, 0)
 
   var missing_inside: Size = 0
+  proof groups.consistent_by_branch(group, depth)
   for _, inner in branches {
+    invariant (old found.contradictions).is_prefix_of(found.contradictions)
+    invariant if is_consistent(group, depth) { found.contradictions == old found.contradictions }
+    invariant every step, branch in branches {
+      _rest.has(step) or are_reported(branch, depth + 1, found.contradictions)
+    }
+
     more = survey(inner, depth + 1, is_below_gap or missing > 0, options, edit found)
     missing_inside = min(missing_inside + more, max_count)
   }
 
+  proof reported_by_branch(group, depth, found.contradictions)
   if missing > 0 and not is_below_gap {
     found.gaps.push(Gap {
       place: place_of(group, depth, options),
@@ -55,6 +69,8 @@ fn first_missing(branches: Branches) -> Size {
 }
 
 fn contradiction(group: [read Entry], depth: Size, options: Options) -> Contradiction {
+  claim every entry in group { names(result, entry.key) }
+
   Contradiction {
     place: place_of(group, depth, options),
     as_value: sorted_keys(group, depth, :value),
@@ -64,6 +80,10 @@ fn contradiction(group: [read Entry], depth: Size, options: Options) -> Contradi
 }
 
 fn sorted_keys(group: [read Entry], depth: Size, role: Role) -> List<Text> {
+  claim every entry in group {
+    if entry.role(depth) == role { result.has(entry.key) }
+  }
+
   var sorted = List<Text>()
   for entry in group {
     if entry.role(depth) == role { sorted.push(entry.key) }

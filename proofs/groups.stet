@@ -1,0 +1,95 @@
+// What it means for entries to contradict one another, and how that follows a group's branches.
+
+part of groups
+
+// Whether two entries whose paths meet at `depth` can't both be right about that place.
+pub spec fn disagree(x: Entry, y: Entry, depth: Int) -> Bool {
+  match (x.path.get(depth), y.path.get(depth)) {
+    (none, none) => x.value != y.value
+    (some(:index(_)), some(:index(_))) | (some(:name(_)), some(:name(_))) => false
+    else => true
+  }
+}
+
+// Whether they disagree about that place, or about a deeper one that both paths lead to.
+pub spec fn contradict(x: Entry, y: Entry, depth: Int) -> Bool {
+  decreases x.path.size - depth
+
+  if x.path.get(depth) is some(step) and y.path.get(depth) == step {
+    return contradict(x, y, depth + 1)
+  }
+
+  disagree(x, y, depth)
+}
+
+pub spec fn is_consistent(group: [Entry], depth: Int) -> Bool {
+  every x in group {
+    every y in group { not contradict(x, y, depth) }
+  }
+}
+
+// The entries that take this step next.
+pub spec fn below(group: [Entry], depth: Int, step: Step) -> [Entry] {
+  group.filter(entry => entry.path.get(depth) == step)
+}
+
+// The steps that are taken next, each once, in the order in which they're first taken.
+pub spec fn next_steps(group: [Entry], depth: Int) -> [Step] {
+  claim every step in result {
+    any entry in group { entry.path.get(depth) == step }
+  }
+
+  claim every entry in group {
+    if entry.path.get(depth) is some(step) { result.has(step) }
+  }
+
+  claim every j in 0..result.size {
+    every i in 0..j { result[i] != result[j] }
+  }
+
+  last = group.last() else return []
+  earlier = next_steps(group[..group.size - 1], depth)
+  if last.path.get(depth) is some(step) and not earlier.has(step) {
+    earlier + [step]
+  } else {
+    earlier
+  }
+}
+
+pub spec fn are_branches(branches: Branches, group: [Entry], depth: Int) -> Bool {
+  branches.keys() == next_steps(group, depth)
+    and every step, inner in branches { inner == below(group, depth, step) }
+}
+
+pub spec fn all_agree(group: [Entry], depth: Int) -> Bool {
+  every x in group {
+    every y in group { not disagree(x, y, depth) }
+  }
+}
+
+pub proof fn consistent_by_branch(group: [Entry], depth: Int) {
+  spec branches_are = every step in next_steps(group, depth) {
+    is_consistent(below(group, depth, step), depth + 1)
+  }
+
+  claim is_consistent(group, depth) == (all_agree(group, depth) and branches_are)
+
+  if is_consistent(group, depth) {
+    prove every x in group {
+      every y in group { not disagree(x, y, depth) }
+    } by {
+      prove not contradict(x, y, depth)
+    }
+
+    prove every step in next_steps(group, depth) {
+      is_consistent(below(group, depth, step), depth + 1)
+    } by {
+      inner = below(group, depth, step)
+      prove every x in inner {
+        every y in inner { not contradict(x, y, depth + 1) }
+      } by {
+        prove not contradict(x, y, depth)
+      }
+    }
+  }
+}
