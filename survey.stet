@@ -2,7 +2,7 @@
 
 part proofs/survey
 
-import ./groups { Branches, Entry, Role, below, contradict, is_consistent }
+import ./groups { Branches, Entry, Role, below, contradict, is_consistent, missing_items }
 import ./keys
 import ./options { Options }
 import ./problems { Contradiction, Gap, Problems }
@@ -23,6 +23,9 @@ pub fn survey(
   claim (old found.contradictions).is_prefix_of(found.contradictions)
   claim if is_consistent(group, depth) { found.contradictions == old found.contradictions }
   claim are_reported(group, depth, found.contradictions)
+  claim if is_consistent(group, depth) { result == min(missing_items(group, depth), max_count) }
+  claim found.gaps.size >= old found.gaps.size
+  claim if result > 0 and not is_below_gap { found.gaps.size > old found.gaps.size }
 
   if groups.is_contradictory(group, depth) {
     found.contradictions.push(contradiction(group, depth, options))
@@ -35,13 +38,28 @@ pub fn survey(
 
   var missing_inside: Size = 0
   proof groups.consistent_by_branch(group, depth)
-  for _, inner in branches {
+  spec steps = groups.next_steps(group, depth)
+  for at in 0..branches.size {
     invariant (old found.contradictions).is_prefix_of(found.contradictions)
     invariant if is_consistent(group, depth) { found.contradictions == old found.contradictions }
-    invariant every step, branch in branches {
-      _rest.has(step) or are_reported(branch, depth + 1, found.contradictions)
+    invariant every step in steps[..at] {
+      are_reported(below(group, depth, step), depth + 1, found.contradictions)
     }
 
+    invariant if is_consistent(group, depth) {
+      missing_inside == min(
+        steps[..at].sum(step => missing_items(below(group, depth, step), depth + 1)),
+        max_count,
+      )
+    }
+
+    invariant found.gaps.size >= old found.gaps.size
+    invariant if missing_inside > 0 and missing == 0 and not is_below_gap {
+      found.gaps.size > old found.gaps.size
+    }
+
+    inner = branches.value_at(at)
+    prove inner == below(group, depth, steps[at])
     more = survey(inner, depth + 1, is_below_gap or missing > 0, options, edit found)
     missing_inside = min(missing_inside + more, max_count)
   }

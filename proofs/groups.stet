@@ -93,3 +93,26 @@ pub proof fn consistent_by_branch(group: [Entry], depth: Int) {
     }
   }
 }
+
+// The size of the shortest list that has each index among these steps.
+pub spec fn size_for(steps: [Step]) -> Int {
+  claim every step in steps {
+    if step is :index(index) { index < result }
+  }
+
+  claim result == 0 or any step in steps { step is :index(index) and result == index + 1 }
+
+  last = steps.last() else return 0
+  max(size_for(steps[..steps.size - 1]), if last is :index(index) { index + 1 } else { 0 })
+}
+
+// How many items no entry gives, in all the lists at or below the group's place.
+pub spec fn missing_items(group: [Entry], depth: Int) -> Int {
+  decreases deepest - depth
+  claim result >= 0
+
+  if depth >= deepest { return 0 }
+  steps = next_steps(group, depth)
+  max(size_for(steps) - steps.size, 0)
+    + steps.sum(step => missing_items(below(group, depth, step), depth + 1))
+}
