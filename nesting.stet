@@ -1,9 +1,11 @@
 // Rebuilds a document from the top down.
 
+part proofs/nesting
+
 import json { Tree }
-import ./groups { Entry, Group }
+import ./groups { Entry, Group, below, is_consistent, missing_items, next_steps }
 import ./keys { Step }
-import ./options { Options }
+import ./options { Options, deepest }
 import ./problems { BadKey, Problems }
 import ./survey { survey }
 
@@ -41,6 +43,10 @@ pub fn restore(pairs: [(Text, Tree)], options: Options, take found: Problems) ->
 // Returns what's at the group's place, or none if it has a contradiction, or a gap that mayn't be
 // filled.
 fn nest(group: [read Entry], depth: Size, fills_gaps: Bool) -> Tree? {
+  claim (result is not none) == can_nest(group, depth, fills_gaps)
+  claim if result is some(tree) { is_nesting(tree, group, depth) }
+
+  proof groups.consistent_by_branch(group, depth)
   if groups.is_contradictory(group, depth) { return none }
   if group.first() is some(entry) and entry.role(depth) is :value { return entry.value }
 
@@ -50,8 +56,21 @@ fn nest(group: [read Entry], depth: Size, fills_gaps: Bool) -> Tree? {
 
   var children = List<Child>()
   children.reserve(branches.size)
-  for step, inner in branches {
-    children.push(Child { step, value: try nest(inner, depth + 1, fills_gaps) })
+  spec steps = next_steps(group, depth)
+  for at in 0..branches.size {
+    invariant children.size == at
+    invariant every i in 0..at {
+      children[i].step == steps[i]
+        and can_nest(below(group, depth, steps[i]), depth + 1, fills_gaps)
+        and is_nesting(children[i].value, below(group, depth, steps[i]), depth + 1)
+    }
+
+    inner = branches.value_at(at)
+    prove inner == below(group, depth, steps[at])
+    children.push(Child {
+      step: branches.key_at(at),
+      value: try nest(inner, depth + 1, fills_gaps),
+    })
   }
 
   if size > 0 { :list(lay_out(children, size)) } else { object_of(children) }
@@ -60,7 +79,15 @@ fn nest(group: [read Entry], depth: Size, fills_gaps: Bool) -> Tree? {
 // Puts each item at its index, with null in the gaps. This is the only place where an index decides
 // how much space is set aside.
 fn lay_out(take children: List<Child>, size: Int) -> List<Tree> {
+  proved require have_distinct_steps(children)
   claim result.size == size
+  claim every child in old children {
+    if child.step is :index(index) { result.get(index) == child.value }
+  }
+
+  claim every index in 0..size {
+    result[index] is :null or any child in old children { child.step == :index(index) }
+  }
 
   var items = List.filled(size, Tree.null)
   for child in take children {
@@ -71,6 +98,13 @@ fn lay_out(take children: List<Child>, size: Int) -> List<Tree> {
 }
 
 fn object_of(take children: List<Child>) -> Tree {
+  proved require have_distinct_steps(children), every child in children { child.step is :name(_) }
+  claim result is :object(fields)
+    and fields.names.size == old children.size
+    and every at, child in old children {
+      child.step == :name(fields.names[at]) and child.value == fields.values[at]
+    }
+
   var members = List<(Str, Tree)>()
   members.reserve(children.size)
   for child in take children {

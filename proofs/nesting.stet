@@ -1,0 +1,38 @@
+// Which document some entries stand for.
+
+part of nesting
+
+// Whether `tree` has just what the group's entries put at their place, with null for any missing
+// item, and with members in the order in which they're first mentioned.
+pub spec fn is_nesting(tree: Tree, group: [Entry], depth: Int) -> Bool {
+  decreases deepest - depth
+
+  steps = next_steps(group, depth)
+  if steps.is_empty() and not group.is_empty() { return tree == group[0].value }
+  if depth >= deepest { return tree is :object(fields) and fields.names.is_empty() }
+
+  if groups.size_for(steps) > 0 {
+    tree is :list(items) and items.size == groups.size_for(steps) and every index, item in items {
+      if steps.has(:index(index)) {
+        is_nesting(item, below(group, depth, :index(index)), depth + 1)
+      } else {
+        item is :null
+      }
+    }
+  } else {
+    tree is :object(fields) and fields.names.size == steps.size and every at, step in steps {
+      step == :name(fields.names[at])
+        and is_nesting(fields.values[at], below(group, depth, step), depth + 1)
+    }
+  }
+}
+
+spec fn can_nest(group: [Entry], depth: Int, fills_gaps: Bool) -> Bool {
+  is_consistent(group, depth) and (fills_gaps or missing_items(group, depth) == 0)
+}
+
+spec fn have_distinct_steps(children: [Child]) -> Bool {
+  every j in 0..children.size {
+    every i in 0..j { children[i].step != children[j].step }
+  }
+}
