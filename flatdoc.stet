@@ -3,10 +3,12 @@
 pub module
 
 import json { Tree }
+import ./groups { is_consistent }
 import ./keys
-import ./nesting
+import ./nesting { entries_of, is_acceptable, is_nesting }
 import ./options as settings
 import ./problems
+import ./survey { are_reported }
 
 pub type Options = settings.Options
 pub type Separator = settings.Separator
@@ -40,7 +42,24 @@ pub fn flatten(document: Tree, options: Options = Options {}) -> List<Pair> {
 // Rebuilds a document from pairs in any order, or fails with all that's wrong with them. An
 // object's members come in the order in which the pairs first mention them.
 pub fn restore(pairs: [Pair], options: Options = Options {}) -> Tree fails Problems {
-  nesting.restore(pairs, options, Problems {})
+  spec entries = entries_of(pairs, options)
+
+  // Pairs are accepted exactly when every key can be read, no two contradict each other, and the
+  // allowance covers the gaps of all lists together.
+  claim succeeds == is_acceptable(pairs, options)
+
+  // The document has just what the pairs give, and null for each missing item.
+  claim if succeeds { is_nesting(result, entries, 0) }
+
+  // A refusal gives a reason, and any two keys that contradict each other are in one report.
+  claim if fails found {
+    not found.is_empty() and are_reported(entries, 0, found.contradictions)
+  }
+
+  // No contradiction is reported unless there is one.
+  claim if fails found and is_consistent(entries, 0) { found.contradictions.is_empty() }
+
+  nesting.restore(pairs, options, [])
 }
 
 // Like `flatten`, but writes each value as JSON, so that `1` and `"1"` stay apart. It fails instead
@@ -58,17 +77,17 @@ pub fn flatten_to_text(document: Tree, options: Options = Options {}) -> List<Te
 
 // Like `restore`, but reads each value as JSON.
 pub fn restore_from_text(pairs: [TextPair], options: Options = Options {}) -> Tree fails Problems {
-  var parsed = List<Pair>(), found = Problems {}
+  var parsed = List<Pair>(), bad_values = List<BadValue>()
   for (key, text) in pairs {
     value = json.parse_with(text, json.Options { max_depth: settings.deepest }).tree() catch _ {
-      found.bad_values.push(BadValue { key })
+      bad_values.push(BadValue { key })
       Tree.null  // No document is returned now, but the key still has to be checked.
     }
 
     parsed.push((key, value))
   }
 
-  nesting.restore(parsed, options, found)
+  nesting.restore(parsed, options, bad_values)
 }
 
 // Adds the pairs of `value`, which is at `key`, and leaves `key` as it was.

@@ -6,25 +6,31 @@ import json { Tree }
 import ./groups { Entry, Group, below, is_consistent, missing_items, next_steps }
 import ./keys { Step }
 import ./options { Options, deepest }
-import ./problems { BadKey, Problems }
-import ./survey { survey }
+import ./problems { BadKey, BadValue, Problems }
+import ./survey { are_reported, survey }
 
 // A member or an item, and the step that leads to it.
 type Child { step: read Step, value: Tree }
 
-// `found` holds the problems that the caller has already met, to be reported with the rest.
-pub fn restore(pairs: [(Text, Tree)], options: Options, take found: Problems) -> Tree
+// The caller has already met the `bad_values`, which are to be reported with the other problems.
+pub fn restore(pairs: [(Text, Tree)], options: Options, take bad_values: List<BadValue>) -> Tree
     fails Problems {
-  var entries = List<Entry>()
-  for (key, value) in pairs {
-    path = keys.read_key(key, options) catch fault {
-      found.bad_keys.push(BadKey { key, fault })
-      continue
-    }
-
-    entries.push(Entry { key, path, value })
+  spec all = entries_of(pairs, options)
+  claim succeeds == ((old bad_values).is_empty() and is_acceptable(pairs, options))
+  claim if succeeds { is_nesting(result, all, 0) }
+  claim if fails found {
+    not found.is_empty() and are_reported(all, 0, found.contradictions)
   }
 
+  claim if fails found and is_consistent(all, 0) { found.contradictions.is_empty() }
+
+  // No space is set aside for a gap unless the pairs are accepted.
+  claim before lay_out(children, size) {
+    size <= children.size or ((old bad_values).is_empty() and is_acceptable(pairs, options))
+  }
+
+  var found = Problems { bad_values }
+  entries = read_entries(pairs, options, edit found.bad_keys)
   var group = Group()
   for entry in entries { group.push(entry) }
 
@@ -40,11 +46,37 @@ pub fn restore(pairs: [(Text, Tree)], options: Options, take found: Problems) ->
   fail found
 }
 
+fn read_entries(
+  pairs: [(Text, Tree)],
+  options: Options,
+  edit bad_keys: List<BadKey>,
+) -> List<Entry> {
+  from pairs
+  claim result == entries_of(pairs, options)
+  claim bad_keys.size == old bad_keys.size + pairs.size - result.size
+
+  var entries = List<Entry>()
+  for at, (key, value) in pairs {
+    invariant entries == entries_of(pairs[..at], options)
+    invariant bad_keys.size == old bad_keys.size + at - entries.size
+
+    path = keys.read_key(key, options) catch fault {
+      bad_keys.push(BadKey { key, fault })
+      continue
+    }
+
+    entries.push(Entry { key, path, value })
+  }
+
+  entries
+}
+
 // Returns what's at the group's place, or none if it has a contradiction, or a gap that mayn't be
 // filled.
 fn nest(group: [read Entry], depth: Size, fills_gaps: Bool) -> Tree? {
   claim (result is not none) == can_nest(group, depth, fills_gaps)
   claim if result is some(tree) { is_nesting(tree, group, depth) }
+  claim before lay_out(items, size) { fills_gaps or size <= items.size }
 
   proof groups.consistent_by_branch(group, depth)
   if groups.is_contradictory(group, depth) { return none }

@@ -2,6 +2,24 @@
 
 part of nesting
 
+// The pairs whose keys can be read, with their paths.
+pub spec fn entries_of(pairs: [(Text, Tree)], options: Options) -> [Entry] {
+  claim result.size <= pairs.size
+
+  (key, value) = pairs.last() else return []
+  earlier = entries_of(pairs[..pairs.size - 1], options)
+  path = keys.read_key(key, options) catch _ { return earlier }
+  earlier + [Entry { key, path, value }]
+}
+
+// Every key can be read, no two contradict each other, and the allowance covers all the gaps.
+pub spec fn is_acceptable(pairs: [(Text, Tree)], options: Options) -> Bool {
+  entries = entries_of(pairs, options)
+  entries.size == pairs.size
+    and is_consistent(entries, 0)
+    and missing_items(entries, 0) <= min(options.max_missing_items, 10_000_000)
+}
+
 // Whether `tree` has just what the group's entries put at their place, with null for any missing
 // item, and with members in the order in which they're first mentioned.
 pub spec fn is_nesting(tree: Tree, group: [Entry], depth: Int) -> Bool {
