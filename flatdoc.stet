@@ -3,6 +3,7 @@
 pub module
 
 import json { Tree }
+import ./flattening { are_pairs_of, leaves_of }
 import ./groups { is_consistent }
 import ./keys
 import ./nesting { entries_of, is_acceptable, is_nesting }
@@ -32,11 +33,10 @@ pub type TextPair = (Text, Text)
 // Returns the document's pairs, in the document's order. `{}` has none, and any other document
 // without members or items has one, whose key is empty.
 pub fn flatten(document: Tree, options: Options = Options {}) -> List<Pair> {
-  var pairs = List<Pair>(), key = ""
-  if document is :object(members) and members.names.is_empty() { return pairs }
+  // There's one pair for each leaf, in order, with the key of that leaf's path.
+  claim are_pairs_of(result, leaves_of(document, options), options)
 
-  add_pairs(edit pairs, edit key, document, options.max_depth, options)
-  pairs
+  flattening.flatten(document, options)
 }
 
 // Rebuilds a document from pairs in any order, or fails with all that's wrong with them. An
@@ -88,26 +88,4 @@ pub fn restore_from_text(pairs: [TextPair], options: Options = Options {}) -> Tr
   }
 
   nesting.restore(parsed, options, bad_values)
-}
-
-// Adds the pairs of `value`, which is at `key`, and leaves `key` as it was.
-fn add_pairs(edit pairs: List<Pair>, edit key: Text, value: Tree, levels: Size, options: Options) {
-  key_size = key.size
-  match value {
-    :list(items) if levels > 0 and not items.is_empty() => {
-      for index, item in items {
-        keys.add_step(edit key, :index(index), options)
-        add_pairs(edit pairs, edit key, item, levels - 1, options)
-        key.truncate(key_size)
-      }
-    }
-    :object(members) if levels > 0 and not members.names.is_empty() => {
-      for at, name in members.names {
-        keys.add_step(edit key, :name(name), options)
-        add_pairs(edit pairs, edit key, members.values[at], levels - 1, options)
-        key.truncate(key_size)
-      }
-    }
-    else => pairs.push((key, value))
-  }
 }

@@ -8,7 +8,7 @@ pub proof fn key_reads_back(path: [Step], options: Options) {
   claim read_key(write_key(path, options), options) == path
 }
 
-spec fn key_spelling(path: [Step], options: Options) -> [u8] {
+pub spec fn key_spelling(path: [Step], options: Options) -> [u8] {
   claim result.size >= path.size
 
   last = path.last() else return []

@@ -1,0 +1,79 @@
+// Walks a document, and writes a pair for each of its leaves.
+
+part proofs/flattening
+
+import json { Tree }
+import ./keys { Step, key_spelling }
+import ./options { Options }
+
+pub fn flatten(document: Tree, options: Options) -> List<(Text, Tree)> {
+  claim are_pairs_of(result, leaves_of(document, options), options)
+
+  var pairs = List<(Text, Tree)>(), key = ""
+  if document is :object(members) and members.names.is_empty() { return pairs }
+
+  add_pairs(edit pairs, edit key, proof_only([]), document, options.max_depth, options)
+  pairs
+}
+
+// Adds the pairs of `value`, which is at `key`, and leaves `key` as it was.
+fn add_pairs(
+  edit pairs: List<(Text, Tree)>,
+  edit key: Text,
+  place: ProofOnly<List<Step>>,
+  value: Tree,
+  levels: Size,
+  options: Options,
+) {
+  proved require key.bytes == key_spelling(place, options)
+  claim key == old key
+  claim (old pairs).is_prefix_of(pairs)
+  claim are_pairs_of(pairs[old pairs.size..], leaves(value, place, levels), options)
+
+  key_size = key.size
+  match value {
+    :list(items) if levels > 0 and not items.is_empty() => {
+      for index, item in items {
+        invariant key == old key and (old pairs).is_prefix_of(pairs)
+        invariant are_pairs_of(
+          pairs[old pairs.size..],
+          first_leaves(value, place, levels, index),
+          options,
+        )
+
+        keys.add_step(edit key, :index(index), options)
+        add_pairs(
+          edit pairs,
+          edit key,
+          proof_only(place + [Step.index(index)]),
+          item,
+          levels - 1,
+          options,
+        )
+        key.truncate(key_size)
+      }
+    }
+    :object(members) if levels > 0 and not members.names.is_empty() => {
+      for at, name in members.names {
+        invariant key == old key and (old pairs).is_prefix_of(pairs)
+        invariant are_pairs_of(
+          pairs[old pairs.size..],
+          first_leaves(value, place, levels, at),
+          options,
+        )
+
+        keys.add_step(edit key, :name(name), options)
+        add_pairs(
+          edit pairs,
+          edit key,
+          proof_only(place + [Step.name(name)]),
+          members.values[at],
+          levels - 1,
+          options,
+        )
+        key.truncate(key_size)
+      }
+    }
+    else => pairs.push((key, value))
+  }
+}
