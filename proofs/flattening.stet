@@ -19,6 +19,10 @@ pub spec fn leaves_of(document: Tree, options: Options) -> [Leaf] {
 // The leaves of a tree that's at `place`, down to `levels` more levels.
 pub spec fn leaves(tree: Tree, place: [Step], levels: Int) -> [Leaf] {
   decreases (levels, children(tree).size + 1)
+  claim result.size > 0
+  claim every leaf in result {
+    place.is_prefix_of(leaf.path) and leaf.path.size <= place.size + max(levels, 0)
+  }
 
   if levels <= 0 or children(tree).is_empty() { return [Leaf { path: place, value: tree }] }
   first_leaves(tree, place, levels, children(tree).size)
@@ -28,6 +32,10 @@ pub spec fn leaves(tree: Tree, place: [Step], levels: Int) -> [Leaf] {
 pub spec fn first_leaves(tree: Tree, place: [Step], levels: Int, count: Int) -> [Leaf] {
   require levels > 0, 0 <= count <= children(tree).size
   decreases (levels, count)
+  claim result.size >= count
+  claim every leaf in result {
+    place.is_prefix_of(leaf.path) and place.size < leaf.path.size <= place.size + levels
+  }
 
   if count == 0 { return [] }
   at = count - 1
