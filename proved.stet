@@ -1,6 +1,6 @@
 // The rules that take more than one call to state.
 
-part proofs/round_trip
+part proofs/order, proofs/round_trip
 
 import json { Tree }
 import ./flatdoc { Options, Pair, Problems, flatten, restore }
@@ -19,6 +19,52 @@ pub fn round_trip(document: Tree, options: Options) -> Tree fails Problems {
   restored = restore(pairs, options)
   proof nesting_is_unique(restored, document, entries_of(pairs, options), 0)
   restored
+}
+
+// Reordering or repeating pairs changes neither the verdict nor the document, apart from the order
+// of its objects' members.
+pub fn order_is_ignored(pairs: [Pair], shuffled: [Pair], options: Options) -> ProofOnly<Bool> {
+  claim if have_same_items(pairs, shuffled) { result }
+
+  first = restored(pairs, options)
+  second = restored(shuffled, options)
+  proof if have_same_items(pairs, shuffled) {
+    verdicts_agree(pairs, shuffled, options)
+    if first is some(a) and second is some(b) {
+      nestings_agree(a, b, entries_of(pairs, options), entries_of(shuffled, options), 0)
+    }
+  }
+
+  proof_only(
+    if first is some(a) and second is some(b) {
+      is_alike(a, b)
+    } else {
+      first is none and second is none
+    }
+  )
+}
+
+fn restored(pairs: [Pair], options: Options) -> Tree? {
+  restore(pairs, options) catch _ { none }
+}
+
+pub spec fn have_same_items<T: Exact>(xs: [T], ys: [T]) -> Bool {
+  (every x in xs { ys.has(x) }) and every y in ys { xs.has(y) }
+}
+
+// Like `is_same`, but members may be in any order.
+pub spec fn is_alike(a: Tree, b: Tree) -> Bool {
+  match (a, b) {
+    (:list(xs), :list(ys)) => xs.size == ys.size
+      and every at in 0..xs.size { is_alike(xs[at], ys[at]) }
+    (:object(xs), :object(ys)) => have_same_items(xs.names, ys.names)
+      and every i, name in xs.names {
+        every j, other in ys.names {
+          if name == other { is_alike(xs.values[i], ys.values[j]) }
+        }
+      }
+    else => a == b
+  }
 }
 
 // The same values, items and members, in the same order. A claim can't use `==` for this, since
