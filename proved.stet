@@ -1,6 +1,6 @@
-// The rules that take more than one call to state.
+// The rules that take more than one call to state, and the harms that `restore` must never do.
 
-part proofs/order, proofs/round_trip
+part proofs/contents, proofs/order, proofs/round_trip
 
 import json { Tree }
 import ./flatdoc { Options, Pair, Problems, flatten, restore }
@@ -19,6 +19,51 @@ pub fn round_trip(document: Tree, options: Options) -> Tree fails Problems {
   restored = restore(pairs, options)
   proof nesting_is_unique(restored, document, entries_of(pairs, options), 0)
   restored
+}
+
+// These claims don't use the definitions that `restore`'s own do, so a slip in one can't hide here.
+pub fn restore_does_no_harm(pairs: [Pair], options: Options) -> Tree fails Problems {
+  // No pair is dropped or overwritten: following its key leads to its value.
+  claim if succeeds {
+    every (key, value) in pairs {
+      keys.read_key(key, options) returns path and value_at(result, path) == value
+    }
+  }
+
+  // However large the indexes, the document has no more than the values, a container for each step
+  // of each key, and the allowed nulls. A container weighs 2.
+  claim if succeeds {
+    result.weight()
+      <= 2 + weight_of(entries_of(pairs, options), 0) + min(options.max_missing_items, 10_000_000)
+  }
+
+  document = restore(pairs, options)
+  spec entries = entries_of(pairs, options)
+  proof entries_in_order(pairs, options)
+  prove every entry in entries { value_at(document, entry.path) == entry.value } by {
+    is_found(document, entries, 0, entry)
+  }
+
+  proof if not pairs.is_empty() { weight_is_bounded(document, entries, 0) }
+  document
+}
+
+pub spec fn value_at(tree: Tree, path: [Step]) -> Tree? {
+  decreases path.size
+
+  step = path.first() else return tree
+  match step {
+    :name(name) => value_at(try tree.member_named(name), path[1..])
+    :index(index) => if tree is :list(items) {
+      value_at(try items.get(index), path[1..])
+    } else {
+      none
+    }
+  }
+}
+
+pub spec fn weight_of(entries: [Entry], depth: Int) -> Int {
+  entries.sum(entry => entry.value.weight() + 2 * max(entry.path.size - depth, 0))
 }
 
 // Reordering or repeating pairs changes neither the verdict nor the document, apart from the order

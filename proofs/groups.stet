@@ -116,3 +116,20 @@ pub spec fn missing_items(group: [Entry], depth: Int) -> Int {
   max(size_for(steps) - steps.size, 0)
     + steps.sum(step => missing_items(below(group, depth, step), depth + 1))
 }
+
+// No entry is in two branches.
+pub proof fn sum_by_branch(group: [Entry], depth: Int, steps: [Step], f: fn(Entry) -> Int) {
+  require every j in 0..steps.size {
+    every i in 0..j { steps[i] != steps[j] }
+  }
+
+  decreases steps.size
+  claim steps.sum(step => below(group, depth, step).sum(f))
+    == group.sum(entry => if entry.path.get(depth) is some(step) and steps.has(step) {
+      f(entry)
+    } else {
+      0
+    })
+
+  if steps.size > 0 { sum_by_branch(group, depth, steps[..steps.size - 1], f) }
+}
