@@ -9,7 +9,7 @@ import ./keys
 import ./nesting { entries_of, is_acceptable, is_nesting }
 import ./options as settings
 import ./problems
-import ./survey { are_reported }
+import ./survey { are_reported, size_of_gaps, size_of_keys }
 
 pub type Options = settings.Options
 pub type Separator = settings.Separator
@@ -58,6 +58,9 @@ pub fn restore(pairs: [Pair], options: Options = Options {}) -> Tree fails Probl
 
   // No contradiction is reported unless there is one.
   claim if fails found and is_consistent(entries, 0) { found.contradictions.is_empty() }
+
+  // The gaps' places are together no longer than the keys.
+  claim if fails found { size_of_gaps(found.gaps) <= size_of_keys(entries, options) }
 
   nesting.restore(pairs, options, [])
 }

@@ -178,6 +178,14 @@ test "a key with a gap at every level is reported once" {
   expect "{found}".size < name.size + 200
 }
 
+test "a message stays in proportion, however many levels are contradicted" {
+  name = "n".repeat(10_000)
+  step = each("[1]", ".a")
+  pairs = List.filled_by(99, levels => (name + step.repeat(levels), Tree.null))
+  size = "{problems_of(pairs)}".size
+  expect name.size < size <= 2 * pairs.sum(pair => pair.0.size)
+}
+
 test "problems of every kind are reported at once" {
   expect_problems(
     ["z[1]=1", "y[=1", "x=1", "x=2", "z[2].a=1", "z[2].a.b=1", "a..b=1", "b[3]=1"],

@@ -7,7 +7,7 @@ import ./groups { Entry, Group, below, is_consistent, missing_items, next_steps 
 import ./keys { Step }
 import ./options { Options, deepest }
 import ./problems { BadKey, BadValue, Problems }
-import ./survey { are_reported, survey }
+import ./survey { are_reported, size_of_gaps, size_of_keys, survey }
 
 // A member or an item, and the step that leads to it.
 type Child { step: read Step, value: Tree }
@@ -23,6 +23,7 @@ pub fn restore(pairs: [(Text, Tree)], options: Options, take bad_values: List<Ba
   }
 
   claim if fails found and is_consistent(all, 0) { found.contradictions.is_empty() }
+  claim if fails found { size_of_gaps(found.gaps) <= size_of_keys(all, options) }
 
   // No space is set aside for a gap unless the pairs are accepted.
   claim before lay_out(children, size) {

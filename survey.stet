@@ -20,12 +20,15 @@ pub fn survey(
   options: Options,
   edit found: Problems,
 ) -> Size {
+  proved require every entry in group { depth <= entry.path.size }
   claim (old found.contradictions).is_prefix_of(found.contradictions)
   claim if is_consistent(group, depth) { found.contradictions == old found.contradictions }
   claim are_reported(group, depth, found.contradictions)
   claim if is_consistent(group, depth) { result == min(missing_items(group, depth), max_count) }
   claim found.gaps.size >= old found.gaps.size
   claim if result > 0 and not is_below_gap { found.gaps.size > old found.gaps.size }
+  claim size_of_gaps(found.gaps)
+    <= size_of_gaps(old found.gaps) + if is_below_gap { 0 } else { size_of_keys(group, options) }
 
   if groups.is_contradictory(group, depth) {
     found.contradictions.push(contradiction(group, depth, options))
@@ -54,6 +57,14 @@ pub fn survey(
     }
 
     invariant found.gaps.size >= old found.gaps.size
+    invariant size_of_gaps(found.gaps)
+      <= size_of_gaps(old found.gaps)
+        + if is_below_gap or missing > 0 {
+          0
+        } else {
+          steps[..at].sum(step => size_of_keys(below(group, depth, step), options))
+        }
+
     invariant if missing_inside > 0 and missing == 0 and not is_below_gap {
       found.gaps.size > old found.gaps.size
     }
@@ -65,6 +76,7 @@ pub fn survey(
   }
 
   proof reported_by_branch(group, depth, found.contradictions)
+  proof keys_by_branch(group, depth, options)
   if missing > 0 and not is_below_gap {
     found.gaps.push(Gap {
       place: place_of(group, depth, options),
@@ -87,6 +99,7 @@ fn first_missing(branches: Branches) -> Size {
 }
 
 fn contradiction(group: [read Entry], depth: Size, options: Options) -> Contradiction {
+  proved require group.size > 0 and depth <= group[0].path.size
   claim every entry in group { names(result, entry.key) }
 
   Contradiction {
@@ -112,5 +125,9 @@ fn sorted_keys(group: [read Entry], depth: Size, role: Role) -> List<Text> {
 }
 
 fn place_of(group: [read Entry], depth: Size, options: Options) -> Text {
+  proved require group.size > 0 and depth <= group[0].path.size
+  claim result.size < size_of_keys(group, options)
+
+  proof keys.prefix_is_shorter(group[0].path, depth, options)
   keys.write_key(group[0].path[..depth], options)
 }

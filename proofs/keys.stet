@@ -101,3 +101,11 @@ proof fn step_stands(path: [Step], count: Int, options: Options) {
   spec before = path[..path.size - 1]
   if count < before.size { step_stands(before, count, options) }
 }
+
+pub proof fn prefix_is_shorter(path: [Step], depth: Int, options: Options) {
+  require 0 <= depth <= path.size
+  decreases path.size
+  claim key_spelling(path[..depth], options).size <= key_spelling(path, options).size
+
+  if depth < path.size { prefix_is_shorter(path[..path.size - 1], depth, options) }
+}

@@ -116,6 +116,7 @@ fn check_refusal(facts: [Fact], found: Problems) {
     expect found.contradictions.count(report => fact.is_at_or_below(report.place)) <= 1
   }
 
+  expect reports.sum(keys => keys.size) <= facts.size
   for gap in found.gaps { check_gap(facts, gap) }
   if reports.is_empty() {
     expect found.gaps.sum(gap => gap.missing + gap.missing_inside) == count_missing(facts)
