@@ -2,6 +2,9 @@
 
 pub module
 
+// Keys come from outside, so no index, slice or sum may be left to a test at run time.
+must only panic explicitly
+
 import json { Tree }
 import ./flattening { are_pairs_of, leaves_of }
 import ./groups { is_consistent }
@@ -33,6 +36,9 @@ pub type TextPair = (Text, Text)
 // Returns the document's pairs, in the document's order. `{}` has none, and any other document
 // without members or items has one, whose key is empty.
 pub fn flatten(document: Tree, options: Options = Options {}) -> List<Pair> {
+  claim terminates
+  claim never panics except ["deep recursion"]
+
   // There's one pair for each leaf, in order, with the key of that leaf's path.
   claim are_pairs_of(result, leaves_of(document, options), options)
 
@@ -43,6 +49,8 @@ pub fn flatten(document: Tree, options: Options = Options {}) -> List<Pair> {
 // object's members come in the order in which the pairs first mention them.
 pub fn restore(pairs: [Pair], options: Options = Options {}) -> Tree fails Problems {
   spec entries = entries_of(pairs, options)
+  claim terminates
+  claim never panics except ["deep recursion", "deep values"]
 
   // Pairs are accepted exactly when every key can be read, no two contradict each other, and the
   // allowance covers the gaps of all lists together.

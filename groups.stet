@@ -53,6 +53,7 @@ pub fn divide(group: [read Entry], depth: Size) -> Branches {
 
 // The size of the shortest list that has each of these indexes, which is 0 if they're all names.
 pub fn list_size(branches: Branches) -> Int {
+  claim 0 <= result <= (1 << 56) + 1
   claim result == size_for(branches.keys())
 
   var size = 0

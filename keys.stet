@@ -67,6 +67,8 @@ fn add_quoted(edit key: Text, name: Str) {
 }
 
 pub fn read_key(key: Str, options: Options) -> List<Step> fails KeyFault {
+  claim never panics
+  claim terminates
   claim if succeeds { result.size <= options.max_depth }
   claim every written: List<Step> {
     if key.bytes == key_spelling(written, options) and written.size <= options.max_depth {
@@ -118,6 +120,8 @@ fn read_step(key: Str, at: Size, options: Options) -> (Step, Size) fails KeyFaul
 
   start = if at == 0 { 0 } else { at + options.separator.size }
 
+  proof utf8_match(key, options.separator, at)
+
   // What follows a closing quote is never another quote, so a quoted name ends where it should.
   prove every name: Text {
     if stands_at(key, start, ['"'] + doubled(name) + ['"'], options) {
@@ -148,7 +152,7 @@ fn read_bracketed(key: Str, start: Size) -> (Step, Size) fails KeyFault {
 }
 
 fn read_quoted(key: Str, start: Size) -> (Step, Size) fails KeyFault {
-  require start < key.size
+  require start < key.size and key[start] == '"'
   claim if succeeds { start < result.1 <= key.size }
   claim if unquoted(key, start + 1) is some(found) {
     succeeds and result.0 is :name(text) and text.bytes == found.0 and result.1 == found.1
@@ -157,7 +161,7 @@ fn read_quoted(key: Str, start: Size) -> (Step, Size) fails KeyFault {
   var name = "", at = start + 1
   loop {
     decreases key.size - at
-    invariant start < at <= key.size
+    invariant start < at <= key.size and key.is_boundary(at)
     invariant if unquoted(key, start + 1) is some(found) {
       unquoted(key, at) is some(rest) and found.0 == name.bytes + rest.0 and found.1 == rest.1
     }
@@ -173,7 +177,7 @@ fn read_quoted(key: Str, start: Size) -> (Step, Size) fails KeyFault {
 }
 
 fn read_bare(key: Str, start: Size, options: Options) -> (Step, Size) fails KeyFault {
-  require start <= key.size
+  require start <= key.size and key.is_boundary(start)
   claim if succeeds { start < result.1 <= key.size }
   claim every name: Text {
     if is_plain(name, options) and stands_at(key, start, name, options) {
@@ -190,6 +194,7 @@ fn read_bare(key: Str, start: Size, options: Options) -> (Step, Size) fails KeyF
   end = bare_end(key, start, options)
   if end == start { fail :empty_name }
 
+  proof utf8_match(key, options.separator, end)
   word = key[start..end]
   (if is_bare_index(word, options) { :index(read_index(word)) } else { :name(word) }, end)
 }
@@ -225,5 +230,7 @@ fn bare_end(key: [u8], start: Size, options: Options) -> Size {
 }
 
 fn opens_bracket(key: [u8], at: Size, options: Options) -> Bool {
+  require at < key.size
+
   options.index_style is :brackets and key[at] == '['
 }

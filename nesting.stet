@@ -41,7 +41,7 @@ pub fn restore(pairs: [(Text, Tree)], options: Options, take bad_values: List<Ba
   // All lists share the allowance, so no gap is filled until every one has been counted.
   missing = survey(group, 0, is_below_gap: false, options, edit found)
   if missing <= options.allowance() { found.gaps.clear() }
-  if found.is_empty() { return nest(group, 0, fills_gaps: true) else never }
+  if found.is_empty() and nest(group, 0, fills_gaps: true) is some(document) { return document }
 
   found.sort()
   fail found
@@ -75,13 +75,16 @@ fn read_entries(
 // Returns what's at the group's place, or none if it has a contradiction, or a gap that mayn't be
 // filled.
 fn nest(group: [read Entry], depth: Size, fills_gaps: Bool) -> Tree? {
+  decreases deepest - depth
+  claim terminates
   claim (result is not none) == can_nest(group, depth, fills_gaps)
   claim if result is some(tree) { is_nesting(tree, group, depth) }
   claim before lay_out(items, size) { fills_gaps or size <= items.size }
 
   proof groups.consistent_by_branch(group, depth)
   if groups.is_contradictory(group, depth) { return none }
-  if group.first() is some(entry) and entry.role(depth) is :value { return entry.value }
+  first = group.first() else return json.from_members([])
+  if depth >= first.path.size { return first.value }
 
   branches = groups.divide(group, depth)
   size = groups.list_size(branches)
@@ -100,10 +103,10 @@ fn nest(group: [read Entry], depth: Size, fills_gaps: Bool) -> Tree? {
 
     inner = branches.value_at(at)
     prove inner == below(group, depth, steps[at])
-    children.push(Child {
-      step: branches.key_at(at),
-      value: try nest(inner, depth + 1, fills_gaps),
-    })
+
+    // allow(deep-input): each level uses up a step of a path, and those have at most 10,000.
+    value = try nest(inner, depth + 1, fills_gaps)
+    children.push(Child { step: branches.key_at(at), value })
   }
 
   if size > 0 { :list(lay_out(children, size)) } else { object_of(children) }
@@ -112,7 +115,9 @@ fn nest(group: [read Entry], depth: Size, fills_gaps: Bool) -> Tree? {
 // Puts each item at its index, with null in the gaps. This is the only place where an index decides
 // how much space is set aside.
 fn lay_out(take children: List<Child>, size: Int) -> List<Tree> {
+  require size > 0
   proved require have_distinct_steps(children)
+  proved require every child in children { child.step is :index(index) and index < size }
   claim result.size == size
   claim every child in old children {
     if child.step is :index(index) { result.get(index) == child.value }

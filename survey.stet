@@ -4,7 +4,7 @@ part proofs/survey
 
 import ./groups { Branches, Entry, Role, below, contradict, is_consistent, missing_items }
 import ./keys
-import ./options { Options }
+import ./options { Options, deepest }
 import ./problems { Contradiction, Gap, Problems }
 
 // Missing items are counted up to here, which is far more than can be allowed.
@@ -21,6 +21,8 @@ pub fn survey(
   edit found: Problems,
 ) -> Size {
   proved require every entry in group { depth <= entry.path.size }
+  decreases deepest - depth
+  claim terminates
   claim (old found.contradictions).is_prefix_of(found.contradictions)
   claim if is_consistent(group, depth) { found.contradictions == old found.contradictions }
   claim are_reported(group, depth, found.contradictions)
@@ -34,6 +36,9 @@ pub fn survey(
     found.contradictions.push(contradiction(group, depth, options))
     return 0
   }
+
+  first = group.first() else return 0
+  if depth >= first.path.size { return 0 }
 
   branches = groups.divide(group, depth)
   size = groups.list_size(branches)
@@ -71,6 +76,8 @@ pub fn survey(
 
     inner = branches.value_at(at)
     prove inner == below(group, depth, steps[at])
+
+    // allow(deep-input): each level uses up a step of a path, and those have at most 10,000.
     more = survey(inner, depth + 1, is_below_gap or missing > 0, options, edit found)
     missing_inside = min(missing_inside + more, max_count)
   }
