@@ -270,3 +270,24 @@ test "a long list comes back from its pairs in reverse" {
   document = Tree.list(List.filled_by(200_000, at => json.from_int(at)))
   expect restore(flatten(document).reversed()) == document
 }
+
+// The proof stops short of `==`, which also compares the hash table that a wide object has.
+test "a wide object comes back equal, however it was made" {
+  var document = json.from_members([])
+  size = each(8, 9, 16, 17, 100, 1000)
+  for at in 0..2 * size { _ = document.put("{at}", :null) }
+  for at in 0..size { _ = document.remove("{2 * at}") }
+
+  expect restore(flatten(document)) == document
+  expect restore([("a", document), ("a", parse(document.json()))]) succeeds
+}
+
+test "text pairs are refused just as other pairs are" {
+  pairs: List<TextPair> = [("a[4000000000]", "1"), ("b", "1"), ("b.c", "2"), ("d[", "3")]
+  options = Options { max_missing_items: each(0, 1 << 40) }
+  expected = problems_of(pairs.map(((key, text)) => (copy key, parse(text))), options)
+  expect expected.bad_keys.size == 1
+    and expected.contradictions.size == 1
+    and expected.gaps.size == 1
+  expect restore_from_text(pairs, options) fails expected
+}
