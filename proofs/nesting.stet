@@ -6,10 +6,13 @@ part of nesting
 pub spec fn entries_of(pairs: [(Text, Tree)], options: Options) -> [Entry] {
   claim result.size <= pairs.size
 
-  (key, value) = pairs.last() else return []
-  earlier = entries_of(pairs[..pairs.size - 1], options)
-  path = keys.read_key(key, options) catch _ { return earlier }
-  earlier + [Entry { key, path, value }]
+  // An entry borrows straight from `pairs`. If the pair is given a name first, that borrow dangles
+  // when `stet test --coverage` runs this function.
+  if pairs.is_empty() { return [] }
+  last = pairs.size - 1
+  earlier = entries_of(pairs[..last], options)
+  path = keys.read_key(pairs[last].0, options) catch _ { return earlier }
+  earlier + [Entry { key: pairs[last].0, path, value: pairs[last].1 }]
 }
 
 // Every key can be read, no two contradict each other, and the allowance covers all the gaps.
