@@ -120,8 +120,6 @@ fn read_step(key: Str, at: Size, options: Options) -> (Step, Size) fails KeyFaul
 
   start = if at == 0 { 0 } else { at + options.separator.size }
 
-  proof utf8_match(key, options.separator, at)
-
   // What follows a closing quote is never another quote, so a quoted name ends where it should.
   prove every name: Text {
     if stands_at(key, start, ['"'] + doubled(name) + ['"'], options) {
@@ -194,7 +192,6 @@ fn read_bare(key: Str, start: Size, options: Options) -> (Step, Size) fails KeyF
   end = bare_end(key, start, options)
   if end == start { fail :empty_name }
 
-  proof utf8_match(key, options.separator, end)
   word = key[start..end]
   (if is_bare_index(word, options) { :index(read_index(word)) } else { :name(word) }, end)
 }

@@ -57,10 +57,7 @@ fn read_entries(
   claim bad_keys.size == old bad_keys.size + pairs.size - result.size
 
   var entries = List<Entry>()
-  for at, (key, value) in pairs {
-    invariant entries == entries_of(pairs[..at], options)
-    invariant bad_keys.size == old bad_keys.size + at - entries.size
-
+  for (key, value) in pairs {
     path = keys.read_key(key, options) catch fault {
       bad_keys.push(BadKey { key, fault })
       continue

@@ -27,13 +27,11 @@ proof fn is_found(tree: Tree, group: [Entry], depth: Int, entry: Entry) {
   groups.consistent_by_branch(group, depth)
   step = entry.path.get(depth) else return
   inner = below(group, depth, step)
-  prove inner.has(entry) and is_consistent(inner, depth + 1)
   if tree is :list(items) and step is :index(index) {
     is_found(items[index], inner, depth + 1, entry)
   }
 
   if tree is :object(fields) and next_steps(group, depth).find(step) is some(at) {
-    prove step is :name(name) and tree.member_named(name) == fields.values[at]
     is_found(fields.values[at], inner, depth + 1, entry)
   }
 }

@@ -75,12 +75,6 @@ pub proof fn consistent_by_branch(group: [Entry], depth: Int) {
   claim is_consistent(group, depth) == (all_agree(group, depth) and branches_are)
 
   if is_consistent(group, depth) {
-    prove every x in group {
-      every y in group { not disagree(x, y, depth) }
-    } by {
-      prove not contradict(x, y, depth)
-    }
-
     prove every step in next_steps(group, depth) {
       is_consistent(below(group, depth, step), depth + 1)
     } by {

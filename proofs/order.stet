@@ -9,7 +9,6 @@ proof fn verdicts_agree(xs: [Pair], ys: [Pair], options: Options) {
 
   entries_are_pairs(xs, options)
   entries_are_pairs(ys, options)
-  prove have_same_items(entries_of(xs, options), entries_of(ys, options))
   counts_agree(entries_of(xs, options), entries_of(ys, options), 0)
 }
 
@@ -28,10 +27,7 @@ proof fn entries_are_pairs(pairs: [Pair], options: Options) {
   claim (entries.size == pairs.size)
     == every pair in pairs { entries_of([pair], options).size == 1 }
 
-  if pairs.last() is some(last) {
-    entries_are_pairs(pairs[..pairs.size - 1], options)
-    prove entries == entries_of(pairs[..pairs.size - 1], options) + entries_of([last], options)
-  }
+  if pairs.last() is some(last) { entries_are_pairs(pairs[..pairs.size - 1], options) }
 }
 
 proof fn branches_agree(xs: [Entry], ys: [Entry], depth: Int) {
@@ -78,7 +74,6 @@ proof fn nestings_agree(a: Tree, b: Tree, xs: [Entry], ys: [Entry], depth: Int) 
   groups.consistent_by_branch(xs, depth)
   steps = next_steps(xs, depth)
   if steps.is_empty() and not xs.is_empty() {
-    prove xs.has(ys[0]) and a == b
     like_itself(a)
     return
   }

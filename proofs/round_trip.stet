@@ -28,7 +28,6 @@ proof fn pairs_read_back(pairs: [Pair], all: [Leaf], options: Options) {
   if pairs.size > 0 {
     last = pairs.size - 1
     pairs_read_back(pairs[..last], all[..last], options)
-    prove keys.read_key(pairs[last].0, options) == all[last].path
   }
 }
 
@@ -53,11 +52,8 @@ proof fn leaves_nest(entries: [Entry], tree: Tree, place: [Step], levels: Int) {
       leaves_nest(below(entries, depth, step), children(tree)[at], place + [step], levels - 1)
     }
 
-    prove groups.size_for(steps) == if tree is :list(items) { items.size } else { 0 }
     prove groups.all_agree(entries, depth)
     groups.consistent_by_branch(entries, depth)
-  } else {
-    prove steps.is_empty()
   }
 }
 
@@ -79,14 +75,8 @@ proof fn leaves_divide(entries: [Entry], tree: Tree, place: [Step], levels: Int,
   if count > 0 {
     step = step_to(tree, count - 1)
     cut = first_leaves(tree, place, levels, count - 1).size
-    prove are_entries_of(entries[..cut], first_leaves(tree, place, levels, count - 1))
-    prove are_entries_of(
-      entries[cut..],
-      leaves(children(tree)[count - 1], place + [step], levels - 1),
-    )
     leaves_divide(entries[..cut], tree, place, levels, count - 1)
     new_branch(entries[..cut], entries[cut..], place.size, step)
-    prove entries == entries[..cut] + entries[cut..]
   }
 }
 

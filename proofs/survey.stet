@@ -47,15 +47,4 @@ proof fn reported_by_branch(group: [Entry], depth: Int, reports: [Contradiction]
   }
 
   claim are_reported(group, depth, reports)
-
-  prove every x in group {
-    every y in group {
-      if contradict(x, y, depth) { are_named_together(x, y, reports) }
-    }
-  } by {
-    if x.path.get(depth) is some(step) and y.path.get(depth) == step {
-      inner = below(group, depth, step)
-      prove inner.has(x) and inner.has(y) and are_reported(inner, depth + 1, reports)
-    }
-  }
 }
