@@ -1,7 +1,7 @@
 // Compares `restore` with rules that look at only two pairs at a time. There are few names, indexes
 // and values, so that pairs often collide.
 
-import flatdoc { Gap, Options, Pair, Problems }
+import flatdoc { Contradiction, Gap, Options, Pair, Problems }
 import json { Tree }
 
 table Part | word: Str | index: Int? {
@@ -95,6 +95,22 @@ fn check_gap(facts: [Fact], gap: Gap) {
   expect is_given[..gap.last_index].count(given => not given) == gap.missing
 }
 
+// A report has just the keys at or below its place, each under what it takes that place to be.
+fn check_contradiction(facts: [Fact], report: Contradiction) {
+  depth = if report.place.is_empty() { 0 } else { report.place.count(".") + 1 }
+  var expected = Contradiction { place: report.place }
+  for fact in facts.sorted_by(fact => fact.key()) {
+    if not fact.is_at_or_below(report.place) { continue }
+    match fact.path.get(depth) {
+      none => expected.as_value.push(fact.key())
+      some(part) if part.index is none => expected.as_object.push(fact.key())
+      some(_) => expected.as_list.push(fact.key())
+    }
+  }
+
+  expect report == expected
+}
+
 fn check_refusal(facts: [Fact], found: Problems) {
   reports = found.contradictions.map(report => report.as_value + report.as_list + report.as_object)
   for x in facts {
@@ -117,6 +133,7 @@ fn check_refusal(facts: [Fact], found: Problems) {
   }
 
   expect reports.sum(keys => keys.size) <= facts.size
+  for report in found.contradictions { check_contradiction(facts, report) }
   for gap in found.gaps { check_gap(facts, gap) }
   if reports.is_empty() {
     expect found.gaps.sum(gap => gap.missing + gap.missing_inside) == count_missing(facts)
