@@ -22,4 +22,5 @@ SPEC.md leaves these open. Each has the answer that the package gives today.
 - Needless quotes are accepted, so `"a"` and `a` are the same place.
 - An empty name without quotes (`a..b`) and an index with a leading zero (`a[01]`, or `a.01` in the separated style) are refused.
 - Nothing inside a contradicted place is reported separately. Its keys are all in that one report, and any further problem among them shows once it's settled.
+- Any gap inside a list that has one is only counted, in that list's report, and the count stops at 2^56.
 - A key that can't be read gives no item, so its list may be reported as having a gap too.

@@ -62,12 +62,22 @@ Other characters, including line breaks, are left alone. If your store or header
 | `bad_values` | Each value given to `restore_from_text` that isn't JSON. |
 
 ## What's proved and what's tested
-Proved, for every separator and both index styles:
-- The key written for any path within the depth limit reads back as that path. So no name is misread, and no two such paths share a key. That `flatten` follows the right paths is only tested.
-- The step that lays out a list refuses it exactly when it lacks more items than the allowance has left, and otherwise takes each null that it adds out of the allowance. Carrying that allowance from list to list is only tested, as is refusing before any memory is used.
+Proved of `flatten` and `restore`, for all documents, pairs and options. The claims are in flatdoc.stet and proved.stet, and the words that they use are defined in proofs/.
+- **A flattened document comes back,** with the same values, items and members, in the same order. That `==` says so too is only tested, since it also compares a hash table that's private to the json package.
+- **No name is misread.** `flatten` writes one pair for each leaf, in order, and each key reads back as its leaf's path.
+- **Pairs are accepted exactly when** every key can be read, no two contradict each other, and all lists together lack no more items than `max_missing_items` and 10,000,000 allow. Each value is then at its key's path, and the document has nothing else but the containers on the way and those nulls.
+- **Any two keys that contradict each other are named in one report.** If no keys do, no contradiction is reported, and a refusal always has some problem in it.
+- **Reordering or repeating pairs** changes neither whether they're accepted nor the document, apart from the order of members.
+- **A huge index takes no space.** The one function that lays out a list leaves no room for a missing item unless the pairs are accepted. The memory that a call uses isn't proved, and was only measured.
+- **The places in a report's gaps** are together no longer than the keys, as `flatten` would spell them.
+- **Both calls end, and don't panic unless the stack runs out.** No index, slice or sum in the package can fail.
+
+Checked at run time: the stack. Three functions recurse once for each level, up to `max_depth`, and these are the 3 guards that `stet add` mentions. Comparing two values at one key, or writing one as JSON, also recurses as deep as the value goes.
 
 Only tested:
-- Whole documents come back as they were. This is tried on generated documents and options, 10,001 levels of nesting and a list of 200,000 items.
-- Contradictions and gaps are found and reported together, in any order of pairs. This is compared with a model in tests/model.tests.
+- How keys that `flatten` wouldn't write are read or refused, such as those with needless quotes or a leading zero.
+- The rest of a report: each place, role, count and fault, that each contradiction has only keys at or below its place, that the report is the same in any order of pairs, and the wording and size of the message. Most of this is compared with a model in tests/model.tests.
+- The JSON that `flatten_to_text` writes and `restore_from_text` reads, and so the round trip through text.
+- That the stack has room for 10,000 levels, in a native program.
 
-A million pairs take about 0.1 s to flatten, and 0.4 to 0.7 s to restore.
+A million pairs take about 0.1 s to flatten, and 0.3 to 0.6 s to restore. Pairs with a gap or a problem take up to three passes in place of one.

@@ -21,7 +21,8 @@ pub fn round_trip(document: Tree, options: Options) -> Tree fails Problems {
   restored
 }
 
-// These claims don't use the definitions that `restore`'s own do, so a slip in one can't hide here.
+// These claims don't use the definitions of a nesting, a contradiction or a missing item, so a slip
+// in one of those can't hide here.
 pub fn restore_does_no_harm(pairs: [Pair], options: Options) -> Tree fails Problems {
   // No pair is dropped or overwritten: following its key leads to its value.
   claim if succeeds {
