@@ -241,6 +241,13 @@ test "a value that isn't JSON is reported with the other problems" {
   expect false
 }
 
+test "half a surrogate pair is refused, and not replaced" {
+  count = each(1, 2)
+  pairs: List<TextPair> = [("id", `"x\ud83d"`), ("id", `"x\ud83e"`)]
+  expected = Problems { bad_values: List.filled(count, BadValue { key: "id" }) }
+  expect restore_from_text(pairs[..count]) fails expected
+}
+
 fn nested(levels: Size) -> Tree {
   var document = Tree.null
   for level in 0..levels {
