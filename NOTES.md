@@ -6,6 +6,7 @@ SPEC.md leaves these open. Each has the answer that the package gives today.
 - **Does the depth limit refuse a deeper document, or stop flattening it?** It stops. What lies below the limit stays together as one value, so nothing is lost. Restoring refuses a key with more steps than the limit, which flattening never writes.
 - **How large is a huge index?** An index is refused when the pairs don't supply the items before it, so a complete list of any length comes back. A caller who expects gaps says how many may be filled with null, but never gets more than 10,000,000 (about 320 MB). A larger `max_missing_items` counts as that, and isn't an error.
 - **Does "the original" include the order of an object's members?** Only if the pairs keep their order, since keys don't record it. Lists always keep theirs.
+- **Is a text value with half a surrogate pair refused, or repaired?** It's refused, and with it the document. JavaScript writes one for a text that was cut inside an emoji. The alternative is to read it as U+FFFD, which changes the value without a word.
 
 ## Rules that must always hold
 1. I get back the document that I flattened, with its empty lists, empty objects and names made of digits, whatever options I chose.

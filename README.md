@@ -59,7 +59,7 @@ Other characters, including line breaks, are left alone. If your store or header
 | `contradictions` | Each place that keys take to be both a value and a container, both a list and an object, or two different values. It has every key at or below the place, in `as_value`, `as_list` and `as_object`. |
 | `gaps` | Each list whose indexes skip items, if more are missing than `max_missing_items` allows. This is how `a[4000000000]` is refused, with no space set aside. Gaps inside such a list aren't listed again, and `missing_inside` counts their items. |
 | `bad_keys` | Each key that can't be read, with its fault: a misspelling, too many levels, or an index above 2^56. |
-| `bad_values` | Each value given to `restore_from_text` that isn't JSON. |
+| `bad_values` | Each value given to `restore_from_text` that isn't JSON, repeats a name in an object, is over 10,000 levels deep, or has half a surrogate pair, such as `"\ud83d"`, which no text can hold. |
 
 ## What's proved and what's tested
 Proved of `flatten` and `restore`, for all documents, pairs and options. The claims are in flatdoc.stet and proved.stet, and the words that they use are defined in proofs/.

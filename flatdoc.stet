@@ -90,7 +90,7 @@ pub fn flatten_to_text(document: Tree, options: Options = Options {}) -> List<Te
 pub fn restore_from_text(pairs: [TextPair], options: Options = Options {}) -> Tree fails Problems {
   var parsed = List<Pair>(), bad_values = List<BadValue>()
   for (key, text) in pairs {
-    value = json.parse_with(text, json.Options { max_depth: settings.deepest }).tree() catch _ {
+    value = read_value(text) else {
       bad_values.push(BadValue { key })
       Tree.null  // No document is returned now, but the key still has to be checked.
     }
@@ -99,4 +99,12 @@ pub fn restore_from_text(pairs: [TextPair], options: Options = Options {}) -> Tr
   }
 
   nesting.restore(parsed, options, bad_values)
+}
+
+fn read_value(text: Str) -> Tree? {
+  // The json package would read half a surrogate pair as U+FFFD. That would change the value, and
+  // let two different values at one key pass for a repeat.
+  if json.has_lone_surrogate(text) { return none }
+
+  json.parse_with(text, json.Options { max_depth: settings.deepest }).tree() catch _ { none }
 }

@@ -14,7 +14,7 @@ pub data Problems {
 
 pub data BadKey { key: Text, fault: KeyFault }
 
-// The value at this key isn't JSON that the json package can read.
+// The value at this key isn't JSON that the json package can read without changing it.
 pub data BadValue { key: Text }
 
 // All the keys at or below a place that they disagree about, by what each takes it to be. A place
