@@ -217,6 +217,11 @@ test "a message names the keys at fault" {
       + `"a" has index 2 but lacks 1 item before it, starting at 1 (see max_missing_items)`
 }
 
+test "a key can't break a message's line, or send a command to a terminal" {
+  expect message_for(["a\u{2028}b\u{85}c\u{9b}2J\u{202e}é[=1"])
+    == `the key "a\u2028b\u0085c\u009b2J\u202eé[" has a bracket that's never closed`
+}
+
 test "values written as text keep their types" {
   document = parse(`{"a":1,"b":"1","c":[],"d":"[]","e":{"f":[null]}}`)
   expect flatten_to_text(document, Options { max_depth: 2 })
