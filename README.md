@@ -52,7 +52,7 @@ A name that could be misread is escaped by putting it in double quotes, and doub
 Other characters, including line breaks, are left alone. If your store or header allows only some characters, check or encode the keys for it.
 
 ## Problems
-`restore` reports problems together, sorted, so the pairs' order makes no difference. `"{problems}"` is a message that covers them all.
+`restore` reports problems together, sorted, so the pairs' order makes no difference. `"{problems}"` is a message that covers them all. It spells each key as a JSON string, and escapes whatever could break a line or control a terminal.
 
 | Field | What it lists |
 |-|-|

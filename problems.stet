@@ -97,8 +97,20 @@ Gap is Shown {
   }
 }
 
-// Keys come from outside, so a line break in one mustn't reach a log or a terminal as it is.
-fn shown(key: Str) -> Text { json.quote(key) }
+// Keys come from outside, so a line break or a control character in one mustn't reach a log or a
+// terminal as it is. JSON's own quoting escapes only those below U+0020.
+fn shown(key: Str) -> Text {
+  var text = ""
+  for char in json.quote(key).chars {
+    if char.is_unsafe_to_print() {
+      for unit in "{char}".to_utf16() { text.add(`\u` + Int(unit).hex(4)) }
+    } else {
+      text.push_char(char)
+    }
+  }
+
+  text
+}
 
 fn shown_all(all: [Text]) -> Text { all.map(key => shown(key)).join(", ") }
 
