@@ -1,7 +1,7 @@
-// Compares `restore` with rules that look at only two pairs at a time. There are few names, indexes
-// and values, so that pairs often collide.
+// Compares `restore` and `restore_from_text` with rules that look at only two pairs at a time.
+// There are few names, indexes and values, so that pairs often collide.
 
-import flatdoc { Contradiction, Gap, Options, Pair, Problems }
+import flatdoc { Contradiction, Gap, Options, Pair, Problems, TextPair }
 import json { Tree }
 
 table Part | word: Str | index: Int? {
@@ -76,10 +76,13 @@ type Outcome = restored(Tree) | refused(Problems)
 
 fn outcome(facts: [Fact], max_missing_items: Size) -> Outcome {
   options = Options { index_style: :separated, max_missing_items }
+  text_pairs: List<TextPair> = facts.map(fact => (fact.key(), copy fact.leaf.source))
   var document = flatdoc.restore(facts.map(fact => fact.pair()), options) catch found {
+    expect flatdoc.restore_from_text(text_pairs, options) fails found
     return :refused(found)
   }
 
+  expect flatdoc.restore_from_text(text_pairs, options) == document
   document.sort()
   :restored(document)
 }
