@@ -27,6 +27,16 @@ fn Fact.is_at_or_below(self, place: Str) -> Bool {
   place.is_empty() or "{@key()}.".starts_with("{place}.")
 }
 
+fn depth_of(place: Str) -> Size {
+  if place.is_empty() { 0 } else { place.count(".") + 1 }
+}
+
+// The fact without the steps that it takes inside a contradicted place.
+fn Fact.cut_at(self, reports: [Contradiction]) -> Fact {
+  report = reports.first_where(found => @is_at_or_below(found.place)) else return self
+  Fact { path: @path[..depth_of(report.place)], leaf: @leaf }
+}
+
 fn Fact.pair(self) -> Pair {
   (@key(), Tree.read_json(@leaf.source) else panic("a leaf's JSON is invalid"))
 }
@@ -100,7 +110,7 @@ fn check_gap(facts: [Fact], gap: Gap) {
 
 // A report has just the keys at or below its place, each under what it takes that place to be.
 fn check_contradiction(facts: [Fact], report: Contradiction) {
-  depth = if report.place.is_empty() { 0 } else { report.place.count(".") + 1 }
+  depth = depth_of(report.place)
   var expected = Contradiction { place: report.place }
   for fact in facts.sorted_by(fact => fact.key()) {
     if not fact.is_at_or_below(report.place) { continue }
@@ -114,7 +124,7 @@ fn check_contradiction(facts: [Fact], report: Contradiction) {
   expect report == expected
 }
 
-fn check_refusal(facts: [Fact], found: Problems) {
+fn check_refusal(facts: [Fact], found: Problems, max_missing_items: Size) {
   reports = found.contradictions.map(report => report.as_value + report.as_list + report.as_object)
   for x in facts {
     for y in facts {
@@ -138,9 +148,12 @@ fn check_refusal(facts: [Fact], found: Problems) {
   expect reports.sum(keys => keys.size) <= facts.size
   for report in found.contradictions { check_contradiction(facts, report) }
   for gap in found.gaps { check_gap(facts, gap) }
-  if reports.is_empty() {
-    expect found.gaps.sum(gap => gap.missing + gap.missing_inside) == count_missing(facts)
-  }
+
+  // Gaps are reported only if there are too many, and those inside a contradicted place don't
+  // count.
+  missing = count_missing(facts.map(fact => fact.cut_at(found.contradictions)))
+  expect found.gaps.sum(gap => gap.missing + gap.missing_inside)
+    == if missing > max_missing_items { missing } else { 0 }
 }
 
 fn check(facts: [Fact], max_missing_items: Size) {
@@ -150,7 +163,7 @@ fn check(facts: [Fact], max_missing_items: Size) {
   expect (answer is :restored(_)) == is_acceptable
 
   match answer {
-    :refused(found) => check_refusal(facts, found)
+    :refused(found) => check_refusal(facts, found, max_missing_items)
     :restored(document) if facts.is_empty() => expect document.json() == `{}`
     :restored(document) => {
       for fact in facts { expect json_at(document, fact.path) == fact.leaf.source }
