@@ -109,6 +109,12 @@ pub fn read_key(key: Str, options: Options) -> List<Step> fails KeyFault {
 fn read_step(key: Str, at: Size, options: Options) -> (Step, Size) fails KeyFault {
   require at < key.size
   claim if succeeds { at < result.1 <= key.size }
+
+  // An index is read only from its own spelling, so a huge one is never taken for a smaller one.
+  claim if succeeds and result.0 is :index(_) {
+    key.bytes[at..result.1] == step_spelling(result.0, at == 0, options)
+  }
+
   claim every step: Step {
     if stands_at(key, at, step_spelling(step, at == 0, options), options) {
       succeeds and result.0 == step and result.1 == at + step_spelling(step, at == 0, options).size
@@ -139,6 +145,10 @@ fn read_step(key: Str, at: Size, options: Options) -> (Step, Size) fails KeyFaul
 fn read_bracketed(key: Str, start: Size) -> (Step, Size) fails KeyFault {
   require start < key.size
   claim if succeeds { start < result.1 <= key.size }
+  claim if succeeds {
+    result.0 is :index(index) and key.bytes[start + 1..result.1] == decimal(index) + [']']
+  }
+
   claim every index: Size {
     if appears_at(key, ['['] + decimal(index) + [']'], start) {
       succeeds and result.0 == :index(index) and result.1 == start + decimal(index).size + 2
@@ -151,7 +161,7 @@ fn read_bracketed(key: Str, start: Size) -> (Step, Size) fails KeyFault {
 
 fn read_quoted(key: Str, start: Size) -> (Step, Size) fails KeyFault {
   require start < key.size and key[start] == '"'
-  claim if succeeds { start < result.1 <= key.size }
+  claim if succeeds { start < result.1 <= key.size and result.0 is :name(_) }
   claim if unquoted(key, start + 1) is some(found) {
     succeeds and result.0 is :name(text) and text.bytes == found.0 and result.1 == found.1
   }
@@ -177,6 +187,10 @@ fn read_quoted(key: Str, start: Size) -> (Step, Size) fails KeyFault {
 fn read_bare(key: Str, start: Size, options: Options) -> (Step, Size) fails KeyFault {
   require start <= key.size and key.is_boundary(start)
   claim if succeeds { start < result.1 <= key.size }
+  claim if succeeds and result.0 is :index(index) {
+    options.index_style is :separated and key.bytes[start..result.1] == decimal(index)
+  }
+
   claim every name: Text {
     if is_plain(name, options) and stands_at(key, start, name, options) {
       succeeds and result.0 == :name(name) and result.1 == start + name.size
@@ -198,6 +212,7 @@ fn read_bare(key: Str, start: Size, options: Options) -> (Step, Size) fails KeyF
 
 // A leading zero is refused because `codes.007` is as likely to be a name that lacks its quotes.
 fn read_index(digits: [u8]) -> Size fails KeyFault {
+  claim if succeeds { digits == decimal(result) }
   claim every index: Size {
     if digits == decimal(index) { succeeds and result == index }
   }
@@ -205,6 +220,7 @@ fn read_index(digits: [u8]) -> Size fails KeyFault {
   if digits.is_empty() or not digits.all(byte => byte.is_digit()) { fail :bad_index }
   if digits[0] == '0' and digits.size > 1 { fail :bad_index }
 
+  proof one_decimal(digits)
   index = digits.parse_digits(10) else fail :huge_index
   Size.of(index) else fail :huge_index
 }
