@@ -7,6 +7,8 @@ SPEC.md leaves these open. Each has the answer that the package gives today.
 - **How large is a huge index?** An index is refused when the pairs don't supply the items before it, so a complete list of any length comes back. A caller who expects gaps says how many may be filled with null, but never gets more than 10,000,000 (about 320 MB). A larger `max_missing_items` counts as that, and isn't an error.
 - **Does "the original" include the order of an object's members?** Only if the pairs keep their order, since keys don't record it. Lists always keep theirs.
 - **Is a text value with half a surrogate pair refused, or repaired?** It's refused, and with it the document. JavaScript writes one for a text that was cut inside an emoji. The alternative is to read it as U+FFFD, which changes the value without a word.
+- **Should `flatten` refuse a document whose keys would be huge?** It doesn't, since any document has to come back. So a hostile one of about 1 MB can use up a machine's memory. The alternative is an option that limits the keys' total size, which would make `flatten` a call that can fail.
+- **Should the depth of a text value have its own limit?** Any value of up to 10,000 levels is read, so that a deep document comes back whatever `max_depth` is. In JavaScript or Wasm, one of a few thousand levels panics instead of being refused. The alternative is an option with a low default, which would refuse deep documents that come back today.
 
 ## Rules that must always hold
 1. I get back the document that I flattened, with its empty lists, empty objects and names made of digits, whatever options I chose.
@@ -19,9 +21,10 @@ SPEC.md leaves these open. Each has the answer that the package gives today.
 ## Other rules
 - `{}` flattens to no pairs, and no pairs restore to `{}`. Any other document without members or items has one pair, whose key is empty.
 - `[]` and `{}` count as values, so `a = []` contradicts `a[0] = 1`. So does a value that the depth limit kept together, with any key below it.
-- A pair that's repeated with the same value is accepted. Values are compared as written, so `1` and `1.0` differ.
+- A pair that's repeated with the same value is accepted. Numbers are compared as written, so `1` and `1.0` differ, and so do two objects with their members in different orders. Spaces and escapes in a text value's JSON don't count.
 - Needless quotes are accepted, so `"a"` and `a` are the same place.
 - An empty name without quotes (`a..b`) and an index with a leading zero (`a[01]`, or `a.01` in the separated style) are refused.
 - Nothing inside a contradicted place is reported separately. Its keys are all in that one report, and any further problem among them shows once it's settled.
 - Any gap inside a list that has one is only counted, in that list's report, and the count stops at 2^56.
+- A text value that can't be read counts as null when it's compared with another at its key.
 - A key that can't be read gives no item, so its list may be reported as having a gap too.

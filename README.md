@@ -61,24 +61,28 @@ Other characters, including line breaks, are left alone. If your store or header
 | `bad_keys` | Each key that can't be read, with its fault: a misspelling, too many levels, or an index above 2^56. |
 | `bad_values` | Each value given to `restore_from_text` that isn't JSON, repeats a name in an object, is over 10,000 levels deep, or has half a surrogate pair, such as `"\ud83d"`, which no text can hold. |
 
+## Input that you don't trust
+- **`flatten` has no limit on its output.** Each key repeats the names above it, so a long name over many values takes far more room flat: one document of 120 KB has 1.8 GB of keys. Limit a document's size before you flatten it.
+- **JavaScript and Wasm have a smaller stack.** A key or a value of 1,000 levels fits, but one of 2,000 to 3,000 panics. The default `max_depth` keeps keys well within that, but doesn't limit values. So there, in place of `restore_from_text`, read each value with `json.parse`, which stops at 100 levels, and call `restore`.
+
 ## What's proved and what's tested
 Proved of `flatten` and `restore`, for all documents, pairs and options. The claims are in flatdoc.stet, proved.stet and keys.stet, and the words that they use are defined in proofs/.
 - **A flattened document comes back,** with the same values, items and members, in the same order. That `==` says so too is only tested, since it also compares a hash table that's private to the json package.
 - **No name is misread.** `flatten` writes one pair for each leaf, in order, and each key reads back as its leaf's path.
 - **Pairs are accepted exactly when** every key can be read, no two contradict each other, and all lists together lack no more items than `max_missing_items` and 10,000,000 allow. Each value is then at its key's path, and the document has nothing else but the containers on the way and those nulls.
-- **Any two keys that contradict each other are named in one report.** If no keys do, no contradiction is reported, and a refusal always has some problem in it.
+- **Any two keys that contradict each other are named in one report,** if both can be read. If no keys do, no contradiction is reported, and a refusal always has some problem in it.
 - **Reordering or repeating pairs** changes neither whether they're accepted nor the document, apart from the order of members.
 - **An index is read only as the number that's written,** so a huge one is never taken for a smaller one.
 - **A huge index takes no space.** The one function that lays out a list leaves no room for a missing item unless the pairs are accepted. The memory that a call uses isn't proved, and was only measured.
 - **The places in a report's gaps** are together no longer than the keys, as `flatten` would spell them.
-- **Both calls end, and don't panic unless the stack runs out.** No index, slice or sum in the package can fail.
+- **Both calls end, and don't panic unless the stack or memory runs out.** No index, slice or sum in the package can fail.
 
-Checked at run time: the stack. Three functions recurse once for each level, up to `max_depth`, and these are the 3 guards that `stet add` mentions. Comparing two values at one key, or writing one as JSON, also recurses as deep as the value goes.
+Checked at run time: the stack. Three functions recurse once for each level, up to `max_depth`, and these are the 3 guards that `stet add` mentions. Comparing two values at one key, or reading one from text, also recurses as deep as the value goes, whatever `max_depth` is. In a native program, two values that you built yourself can be compared at 200,000 levels, but panic at 400,000.
 
 Only tested:
 - How names that `flatten` wouldn't write are read or refused, such as those with needless quotes or a quote that's never closed.
-- The rest of a report: each place, role, count and fault, that each contradiction has only keys at or below its place, that the report is the same in any order of pairs, and the wording and size of the message. Most of this is compared with a model in tests/model.tests.
-- The JSON that `flatten_to_text` writes and `restore_from_text` reads, and so the round trip through text.
+- The rest of a report: each place, role, count and fault, that each contradiction has only keys at or below its place, that the report is the same in any order of pairs, and the wording, escaping and size of the message. Most of this is compared with a model in tests/model.tests.
+- All that `flatten_to_text` and `restore_from_text` add: the JSON that they write and read, that they pass on the pairs and options unchanged, and so the round trip through text.
 - That the stack has room for 10,000 levels, in a native program.
 
 A million pairs take about 0.1 s to flatten, and 0.3 to 0.6 s to restore. Pairs with a gap or a problem take up to three passes in place of one.
