@@ -63,7 +63,7 @@ Other characters, including line breaks, are left alone. If your store or header
 
 ## Input that you don't trust
 - **`flatten` has no limit on its output.** Each key repeats the names above it, so a long name over many values takes far more room flat: one document of 120 KB has 1.8 GB of keys. Limit a document's size before you flatten it.
-- **JavaScript and Wasm have a smaller stack.** A key or a value of 1,000 levels fits, but one of 2,000 to 3,000 panics. The default `max_depth` keeps keys well within that, but doesn't limit values. So there, in place of `restore_from_text`, read each value with `json.parse`, which stops at 100 levels, and call `restore`.
+- **JavaScript and Wasm have a smaller stack.** A key or a value of 1,000 levels fits, but one of 2,000 to 3,000 panics. The default `max_depth` keeps keys well within that, but doesn't limit values. So before you call `restore_from_text` there, check each value with `json.Tree.read_json`, which returns none beyond 100 levels.
 
 ## What's proved and what's tested
 Proved of `flatten` and `restore`, for all documents, pairs and options. The claims are in flatdoc.stet, proved.stet and keys.stet, and the words that they use are defined in proofs/.
