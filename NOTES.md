@@ -8,7 +8,6 @@ SPEC.md leaves these open. Each has the answer that the package gives today.
 - **Does "the original" include the order of an object's members?** Only if the pairs keep their order, since keys don't record it. Lists always keep theirs.
 - **Is a text value with half a surrogate pair refused, or repaired?** It's refused, and with it the document. JavaScript writes one for a text that was cut inside an emoji. The alternative is to read it as U+FFFD, which changes the value without a word.
 - **Should `flatten` refuse a document whose keys would be huge?** It doesn't, since any document has to come back. So a hostile one of about 1 MB can use up a machine's memory. The alternative is an option that limits the keys' total size, which would make `flatten` a call that can fail.
-- **Should the depth of a text value have its own limit?** Any value of up to 10,000 levels is read, so that a deep document comes back whatever `max_depth` is. In JavaScript or Wasm, one of a few thousand levels panics instead of being refused. The alternative is an option with a low default, which would refuse deep documents that come back today.
 
 ## Rules that must always hold
 1. I get back the document that I flattened, with its empty lists, empty objects and names made of digits, whatever options I chose.
@@ -17,6 +16,8 @@ SPEC.md leaves these open. Each has the answer that the package gives today.
 4. Keys that contradict one another are reported together, and none of them silently wins.
 5. A huge index is refused, and never costs me memory, whatever options I chose. No gap is filled in a document that's refused.
 6. A report of problems stays in proportion to my pairs.
+7. With the default options, no text pairs make `restore_from_text` run out of stack, in a native, JavaScript or Wasm build.
+8. Whatever `flatten_to_text` writes, `restore_from_text` gives back as the original, with the same options.
 
 ## Other rules
 - `{}` flattens to no pairs, and no pairs restore to `{}`. Any other document without members or items has one pair, whose key is empty.
@@ -26,5 +27,6 @@ SPEC.md leaves these open. Each has the answer that the package gives today.
 - An empty name without quotes (`a..b`) and an index with a leading zero (`a[01]`, or `a.01` in the separated style) are refused.
 - Nothing inside a contradicted place is reported separately. Its keys are all in that one report, and any further problem among them shows once it's settled.
 - Any gap inside a list that has one is only counted, in that list's report, and the count stops at 2^56.
-- A text value that can't be read counts as null when it's compared with another at its key.
+- A text value that isn't JSON is reported as unreadable, however many brackets it opens. JSON that's too deep is reported as that, even if it also repeats a name or has half a surrogate pair.
+- A text value that can't be read, or is too deep, counts as null when it's compared with another at its key.
 - A key that can't be read gives no item, so its list may be reported as having a gap too.

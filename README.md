@@ -35,7 +35,7 @@ demo/main.stet is a longer example, which `stet run demo/main.stet` runs.
 |-|-|
 | `flatten(document, options)` | Returns a list of `(key, value)`. A value is null, a Bool, a number, a text, `[]` or `{}`, except at the depth limit. |
 | `restore(pairs, options)` | Rebuilds the document from pairs in any order, or fails with `Problems`. An object's members come in the order in which the pairs first mention them. |
-| `flatten_to_text`, `restore_from_text` | The same, with each value as JSON text, for a store that holds only text. Writing fails with `BadValue` for a value that JSON's reader couldn't take back: 1 GiB, or over 10,000 levels. |
+| `flatten_to_text`, `restore_from_text` | The same, with each value as JSON text, for a store that holds only text. Writing fails with `BadValue` at the first value that couldn't be read back: one of 1 GiB, or deeper than `max_value_depth`. |
 
 The options can be left out. Restore with the same ones that you flattened with, such as `flatdoc.Options { separator: "__", index_style: :separated }`.
 
@@ -45,6 +45,7 @@ The options can be left out. Restore with the same ones that you flattened with,
 | `index_style` | `:brackets` | `tags[0]`, or with `:separated`, `tags.0`. |
 | `max_depth` | 100 | The most names and indexes in a key, from 1 to 10,000. What lies deeper stays together as one value. |
 | `max_missing_items` | 0 | How many list items that no key gives may be restored as null, in the whole document. Anything above 10,000,000 (about 320 MB) counts as 10,000,000. |
+| `max_value_depth` | 500 | The most lists and objects that may lie inside one another in a text value, from 1 to 10,000. `1` has depth 0, `[]` has 1 and `[{}]` has 2, whatever the key. `flatten` and `restore` ignore it. |
 
 ## Keys
 A name that could be misread is escaped by putting it in double quotes, and doubling any quote inside it. That's a name that is empty, starts with a quote, or holds or runs into the separator. With `:brackets` it's also one that holds `[`, and with `:separated`, one made of digits. So `{"404":1}` has the key `"404"` there, and never comes back as a list.
@@ -59,11 +60,11 @@ Other characters, including line breaks, are left alone. If your store or header
 | `contradictions` | Each place that keys take to be both a value and a container, both a list and an object, or two different values. It has every key at or below the place, in `as_value`, `as_list` and `as_object`. |
 | `gaps` | Each list whose indexes skip items, if more are missing than `max_missing_items` allows. This is how `a[4000000000]` is refused, with no space set aside. Gaps inside such a list aren't listed again, and `missing_inside` counts their items. |
 | `bad_keys` | Each key that can't be read, with its fault: a misspelling, too many levels, or an index above 2^56. |
-| `bad_values` | Each value given to `restore_from_text` that isn't JSON, repeats a name in an object, is over 10,000 levels deep, or has half a surrogate pair, such as `"\ud83d"`, which no text can hold. |
+| `bad_values` | Each value given to `restore_from_text` that's refused, with its fault. That's `:too_deep` if it's deeper than `max_value_depth`. It's `:unreadable` if it isn't JSON, repeats a name in an object, or has half a surrogate pair, such as `"\ud83d"`, which no text can hold. |
 
 ## Input that you don't trust
 - **`flatten` has no limit on its output.** Each key repeats the names above it, so a long name over many values takes far more room flat: one document of 120 KB has 1.8 GB of keys. Limit a document's size before you flatten it.
-- **JavaScript and Wasm have a smaller stack.** A key or a value of 1,000 levels fits, but one of 2,000 to 3,000 panics. The default `max_depth` keeps keys well within that, but doesn't limit values. So before you call `restore_from_text` there, check each value with `json.Tree.read_json`, which returns none beyond 100 levels.
+- **JavaScript and Wasm have a smaller stack.** With the default options, no text pairs make `restore_from_text` run out of it. It can run out if you raise `max_depth` or `max_value_depth`, or build a very deep value yourself: a key or a value of 1,000 levels fits, but one of 2,000 to 3,000 panics.
 
 ## What's proved and what's tested
 Proved of `flatten` and `restore`, for all documents, pairs and options. The claims are in flatdoc.stet, proved.stet and keys.stet, and the words that they use are defined in proofs/.
@@ -82,7 +83,7 @@ Checked at run time: the stack. Three functions recurse once for each level, up 
 Only tested:
 - How names that `flatten` wouldn't write are read or refused, such as those with needless quotes or a quote that's never closed.
 - The rest of a report: each place, role, count and fault, that each contradiction has only keys at or below its place, that the report is the same in any order of pairs, and the wording, escaping and size of the message. Most of this is compared with a model in tests/model.tests.
-- All that `flatten_to_text` and `restore_from_text` add: the JSON that they write and read, that they pass on the pairs and options unchanged, and so the round trip through text.
-- That the stack has room for 10,000 levels, in a native program.
+- All that `flatten_to_text` and `restore_from_text` add: the JSON that they write and read, which values are too deep, that they pass on the pairs and options unchanged, and so the round trip through text.
+- That the stack has room for 10,000 levels in a native program, and for all that the default options allow in JavaScript and Wasm, under Node.
 
 A million pairs take about 0.1 s to flatten, and 0.3 to 0.6 s to restore. Pairs with a gap or a problem take up to three passes in place of one.

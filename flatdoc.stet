@@ -23,6 +23,7 @@ pub type Problems = problems.Problems
 pub type BadKey = problems.BadKey
 pub type KeyFault = keys.KeyFault
 pub type BadValue = problems.BadValue
+pub type ValueFault = problems.ValueFault
 pub type Contradiction = problems.Contradiction
 pub type Gap = problems.Gap
 
@@ -74,24 +75,25 @@ pub fn restore(pairs: [Pair], options: Options = Options {}) -> Tree fails Probl
 }
 
 // Like `flatten`, but writes each value as JSON, so that `1` and `"1"` stay apart. It fails instead
-// of writing a value that couldn't be read back: one of 1 GiB, or over 10,000 levels deep.
+// of writing a value that couldn't be read back: one of 1 GiB, or deeper than `max_value_depth`.
 pub fn flatten_to_text(document: Tree, options: Options = Options {}) -> List<TextPair>
     fails BadValue {
   var pairs = List<TextPair>()
   for (key, value) in take flatten(document, options) {
-    if not value.is_within(json.max_size, settings.deepest) { fail BadValue { key } }
-    pairs.push((key, value.json()))
+    text = write_value(value, options) catch fault { fail BadValue { key, fault } }
+    pairs.push((key, text))
   }
 
   pairs
 }
 
-// Like `restore`, but reads each value as JSON.
+// Like `restore`, but reads each value as JSON, and refuses one that's deeper than
+// `max_value_depth`.
 pub fn restore_from_text(pairs: [TextPair], options: Options = Options {}) -> Tree fails Problems {
   var parsed = List<Pair>(), bad_values = List<BadValue>()
   for (key, text) in pairs {
-    value = read_value(text) else {
-      bad_values.push(BadValue { key })
+    value = read_value(text, options) catch fault {
+      bad_values.push(BadValue { key, fault })
       Tree.null  // No document is returned now, but the key still has to be checked.
     }
 
@@ -101,10 +103,33 @@ pub fn restore_from_text(pairs: [TextPair], options: Options = Options {}) -> Tr
   nesting.restore(parsed, options, bad_values)
 }
 
-fn read_value(text: Str) -> Tree? {
-  // The json package would read half a surrogate pair as U+FFFD. That would change the value, and
-  // let two different values at one key pass for a repeat.
-  if json.has_lone_surrogate(text) { return none }
+fn write_value(value: Tree, options: Options) -> Text fails ValueFault {
+  if value.is_within(json.max_size, options.max_value_depth) { return value.json() }
 
-  json.parse_with(text, json.Options { max_depth: settings.deepest }).tree() catch _ { none }
+  fail if is_deeper(value, options.max_value_depth) { :too_deep } else { :unreadable }
+}
+
+// This stops after `levels`, so a deeper value takes no more stack.
+fn is_deeper(value: Tree, levels: Size) -> Bool {
+  inner: [Tree] = match value {
+    :list(items) => items
+    :object(members) => members.values
+    else => return false
+  }
+
+  levels == 0 or inner.any(child => is_deeper(child, levels - 1))
+}
+
+fn read_value(text: Str, options: Options) -> Tree fails ValueFault {
+  // The parser has to apply the limit, since making a Tree takes stack for each level.
+  limits = json.Options { max_depth: options.max_value_depth }
+  value = json.parse_with(text, limits).tree() catch error {
+    fail if error.cause is :too_deep { :too_deep } else { :unreadable }
+  }
+
+  // The json package reads half a surrogate pair as U+FFFD. That would change the value, and let
+  // two different values at one key pass for a repeat.
+  if json.has_lone_surrogate(text) { fail :unreadable }
+
+  value
 }

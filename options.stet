@@ -7,7 +7,7 @@ pub type Separator = Text where is_separator(it), "can't be empty, or hold a dig
 // Whether a list's first item is at `tags[0]` or at `tags.0`.
 pub type IndexStyle = brackets | separated
 
-// The json package reads no deeper than this, and the stack has room for it.
+// The json package reads no deeper than this, and a native stack has room for it.
 pub const deepest = 10_000
 
 pub type Depth = Int where 1 <= it <= deepest
@@ -25,6 +25,9 @@ pub data Options {
   // How many list items that no key gives may be restored as null, in the whole document. More
   // than 10,000,000 are never allowed.
   max_missing_items: Size = 0,
+  // The most lists and objects that may lie inside one another in a value that's written or read as
+  // text. The default fits the stack in JavaScript and Wasm. `flatten` and `restore` ignore this.
+  max_value_depth: Depth = 500,
 }
 
 internal fn Options.allowance(self) -> Size { min(@max_missing_items, most_missing_items) }

@@ -14,8 +14,14 @@ pub data Problems {
 
 pub data BadKey { key: Text, fault: KeyFault }
 
-// The value at this key isn't JSON that the json package can read without changing it.
-pub data BadValue { key: Text }
+pub data BadValue { key: Text, fault: ValueFault = :unreadable }
+
+// Why a value can't be kept as text. It's unreadable if it isn't JSON that the json package can
+// read without changing it.
+pub table ValueFault | description: Str {
+  unreadable         | "can't be read as JSON"
+  too_deep           | "is too deep (see max_value_depth)"
+}
 
 // All the keys at or below a place that they disagree about, by what each takes it to be. A place
 // inside this one isn't reported again, which keeps a report in proportion to its input.
@@ -66,7 +72,7 @@ BadKey is Shown {
 }
 
 BadValue is Shown {
-  fn text(self) -> Text { "the value at {shown(@key)} can't be read as JSON" }
+  fn text(self) -> Text { "the value at {shown(@key)} {@fault.description}" }
 }
 
 Contradiction is Shown {
