@@ -3,10 +3,6 @@
 ## Open questions
 SPEC.md leaves these open. Each has the answer that the package gives today.
 
-- **Does the depth limit refuse a deeper document, or stop flattening it?** It stops. What lies below the limit stays together as one value, so nothing is lost. Restoring refuses a key with more steps than the limit, which flattening never writes.
-- **How large is a huge index?** An index is refused when the pairs don't supply the items before it, so a complete list of any length comes back. A caller who expects gaps says how many may be filled with null, but never gets more than 10,000,000 (about 320 MB). A larger `max_missing_items` counts as that, and isn't an error.
-- **Does "the original" include the order of an object's members?** Only if the pairs keep their order, since keys don't record it. Lists always keep theirs.
-- **Is a text value with half a surrogate pair refused, or repaired?** It's refused, and with it the document. JavaScript writes one for a text that was cut inside an emoji. The alternative is to read it as U+FFFD, which changes the value without a word.
 - **Should `flatten` refuse a document whose keys would be huge?** It doesn't, since any document has to come back. So a hostile one of about 1 MB can use up a machine's memory. The alternative is an option that limits the keys' total size, which would make `flatten` a call that can fail.
 
 ## Rules that must always hold
@@ -20,6 +16,10 @@ SPEC.md leaves these open. Each has the answer that the package gives today.
 8. Whatever `flatten_to_text` writes, `restore_from_text` gives back as the original, with the same options.
 
 ## Other rules
+- The depth limit, `max_depth`, stops flattening, and doesn't refuse the document. What lies below it stays together as one value. Restoring refuses a key with more steps than the limit, which flattening never writes.
+- An index is huge when its gaps exceed the allowance, so a complete list of any length comes back. The allowance is `max_missing_items`, and 10,000,000 at most. A larger setting counts as that, and isn't an error.
+- An object's members follow the order of the pairs, so they come back in their original order only if the pairs keep theirs.
+- A text value with half a surrogate pair is refused, and with it the document. It's never repaired.
 - `{}` flattens to no pairs, and no pairs restore to `{}`. Any other document without members or items has one pair, whose key is empty.
 - `[]` and `{}` count as values, so `a = []` contradicts `a[0] = 1`. So does a value that the depth limit kept together, with any key below it.
 - A pair that's repeated with the same value is accepted. Numbers are compared as written, so `1` and `1.0` differ, and so do two objects with their members in different orders. Spaces and escapes in a text value's JSON don't count.
