@@ -1,9 +1,7 @@
 # Notes
 
 ## Open questions
-SPEC.md leaves these open. Each has the answer that the package gives today.
-
-- **Should `flatten` refuse a document whose keys would be huge?** It doesn't, since any document has to come back. So a hostile one of about 1 MB can use up a machine's memory. The alternative is an option that limits the keys' total size, which would make `flatten` a call that can fail.
+None.
 
 ## Rules that must always hold
 1. I get back the document that I flattened, with its empty lists, empty objects and names made of digits, whatever options I chose.
@@ -14,6 +12,7 @@ SPEC.md leaves these open. Each has the answer that the package gives today.
 6. A report of problems stays in proportion to my pairs.
 7. With the default options, no text pairs make `restore_from_text` run out of stack, in a native, JavaScript or Wasm build.
 8. Whatever `flatten_to_text` writes, `restore_from_text` gives back as the original, with the same options.
+9. `key_bytes` gives exactly the size of the keys that `flatten` writes, up to 2^56. Its time and memory follow the size of my document, and not that of the keys.
 
 ## Other rules
 - The depth limit, `max_depth`, stops flattening, and doesn't refuse the document. What lies below it stays together as one value. Restoring refuses a key with more steps than the limit, which flattening never writes.
