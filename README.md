@@ -34,6 +34,7 @@ demo/main.stet is a longer example, which `stet run demo/main.stet` runs.
 | Call | What it does |
 |-|-|
 | `flatten(document, options)` | Returns a list of `(key, value)`. A value is null, a Bool, a number, a text, `[]` or `{}`, except at the depth limit. |
+| `key_bytes(document, options)` | Returns the total size, in UTF-8 bytes, of the keys that `flatten` would write, without writing them. The count stops at 2^56. |
 | `restore(pairs, options)` | Rebuilds the document from pairs in any order, or fails with `Problems`. An object's members come in the order in which the pairs first mention them. |
 | `flatten_to_text`, `restore_from_text` | The same, with each value as JSON text, for a store that holds only text. Writing fails with `BadValue` at the first value that couldn't be read back: one of 1 GiB, or deeper than `max_value_depth`. |
 
@@ -63,7 +64,7 @@ Other characters, including line breaks, are left alone. If your store or header
 | `bad_values` | Each value given to `restore_from_text` that's refused, with its fault. That's `:too_deep` if it's deeper than `max_value_depth`. It's `:unreadable` if it isn't JSON, repeats a name in an object, or has half a surrogate pair, such as `"\ud83d"`, which no text can hold. |
 
 ## Input that you don't trust
-- **`flatten` has no limit on its output.** Each key repeats the names above it, so a long name over many values takes far more room flat: one document of 120 KB has 1.8 GB of keys. Limit a document's size before you flatten it.
+- **`flatten` has no limit on its output.** Each key repeats the names above it, so a long name over many values takes far more room flat: one document of 400 KB has 20 GB of keys. So before `flatten` or `flatten_to_text`, call `key_bytes` with the same options, and turn the document away if that's more than you have room for. The check's time and memory follow the size of the document, and not that of the keys.
 - **JavaScript and Wasm have a smaller stack.** With the default options, no text pairs make `restore_from_text` run out of it. It can run out if you raise `max_depth` or `max_value_depth`, or build a very deep value yourself: a key or a value of 1,000 levels fits, but one of 2,000 to 3,000 panics.
 
 ## What's proved and what's tested

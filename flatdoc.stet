@@ -46,6 +46,12 @@ pub fn flatten(document: Tree, options: Options = Options {}) -> List<Pair> {
   flattening.flatten(document, options)
 }
 
+// Returns the total size, in UTF-8 bytes, of the keys that `flatten` would write, counted up to
+// 2^56. It doesn't write them, so ask this first of a document that you don't trust.
+pub fn key_bytes(document: Tree, options: Options = Options {}) -> Size {
+  flattening.key_bytes(document, options)
+}
+
 // Rebuilds a document from pairs in any order, or fails with all that's wrong with them. An
 // object's members come in the order in which the pairs first mention them.
 pub fn restore(pairs: [Pair], options: Options = Options {}) -> Tree fails Problems {

@@ -1,10 +1,13 @@
-// Walks a document, and writes a pair for each of its leaves.
+// Walks a document, and writes a pair for each of its leaves, or just measures their keys.
 
 part proofs/flattening
 
 import json { Tree }
 import ./keys { Step, key_spelling }
 import ./options { Options }
+
+// The keys' bytes are counted up to here, which is far more than any machine holds.
+const max_count = 1 << 56
 
 pub fn flatten(document: Tree, options: Options) -> List<(Text, Tree)> {
   claim are_pairs_of(result, leaves_of(document, options), options)
@@ -76,4 +79,28 @@ fn add_pairs(
     }
     else => pairs.push((key, value))
   }
+}
+
+pub fn key_bytes(document: Tree, options: Options) -> Size {
+  key_bytes_below(0, document, options.max_depth, options)
+}
+
+// The size of the keys that `add_pairs` writes for `value`, if its own key has `key_size` bytes.
+fn key_bytes_below(key_size: Size, value: Tree, levels: Size, options: Options) -> Size {
+  inner: [Tree] = match value {
+    :list(items) => items
+    :object(members) => members.values
+    else => return key_size
+  }
+
+  if levels == 0 or inner.is_empty() { return key_size }
+
+  var total: Size = 0
+  for at, child in inner {
+    step: Step = if value is :object(members) { :name(members.names[at]) } else { :index(at) }
+    child_key_size = min(key_size + keys.step_size(step, key_size == 0, options), max_count)
+    total = min(total + key_bytes_below(child_key_size, child, levels - 1, options), max_count)
+  }
+
+  total
 }

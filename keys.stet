@@ -49,6 +49,16 @@ pub fn add_step(edit key: Text, step: Step, options: Options) {
   }
 }
 
+// How many bytes `add_step` adds. The separator may be long, so it's counted and not written.
+pub fn step_size(step: Step, is_first: Bool, options: Options) -> Int {
+  claim result == step_spelling(step, is_first, options).size
+
+  var alone = ""
+  add_step(edit alone, step, options)
+  is_bracketed = step is :index(_) and options.index_style is :brackets
+  if is_first or is_bracketed { alone.size } else { options.separator.size + alone.size }
+}
+
 fn needs_quotes(name: Str, options: Options) -> Bool {
   claim result == not is_plain(name, options)
 
