@@ -64,8 +64,23 @@ fn needs_quotes(name: Str, options: Options) -> Bool {
 
   if name.is_empty() or name[0] == '"' or is_bare_index(name, options) { return true }
 
-  // A separator can also begin inside the name and end after it, as "__" does after "a_".
-  bare_end(name + options.separator, 0, options) < name.size
+  for at in 0..name.size {
+    if opens_bracket(name, at, options) or begins_separator(name, at, options.separator) {
+      return true
+    }
+  }
+
+  false
+}
+
+// A separator can also begin inside a name and end in the one after it, as "__" does after "a_".
+// Joining the two would be simpler, but `step_size` would then copy the separator for each name.
+fn begins_separator(name: [u8], at: Size, separator: [u8]) -> Bool {
+  require at < name.size
+  claim result == appears_at(name + separator, separator, at)
+
+  inside = min(name.size - at, separator.size)
+  name[at..].starts_with(separator[..inside]) and separator.starts_with(separator[inside..])
 }
 
 fn add_quoted(edit key: Text, name: Str) {

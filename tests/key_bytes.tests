@@ -44,6 +44,13 @@ test "a long name over many items is measured, though its keys would fill the me
   expect key_bytes(json.from_members([("x".repeat(200_000), zeros(100_000))])) == 20_000_688_890
 }
 
+test "a long separator before many names is measured without being copied for each" {
+  names = List.filled_by(200_000, at => at.zero_pad(6))
+  document = Tree.list([json.from_members(names.map(name => (name[..], Tree.null)))])
+  options = Options { separator: "/".repeat(1 << 25) }
+  expect key_bytes(document, options) == names.size * ("[0]".size + (1 << 25) + 6)
+}
+
 // Only a long separator reaches the ceiling with a document that a test can hold.
 test "the count is exact below 2^56, and stops there" {
   count = each(200_000, 300_000)
