@@ -6,7 +6,7 @@ pub module
 must only panic explicitly
 
 import json { Tree }
-import ./flattening { are_pairs_of, leaves_of }
+import ./flattening { are_pairs_of, key_bytes_of, leaves_of }
 import ./groups { is_consistent }
 import ./keys
 import ./nesting { entries_of, is_acceptable, is_nesting }
@@ -49,6 +49,10 @@ pub fn flatten(document: Tree, options: Options = Options {}) -> List<Pair> {
 // Returns the total size, in UTF-8 bytes, of the keys that `flatten` would write, counted up to
 // 2^56. It doesn't write them, so ask this first of a document that you don't trust.
 pub fn key_bytes(document: Tree, options: Options = Options {}) -> Size {
+  claim terminates
+  claim never panics except ["deep recursion"]
+  claim result == min(key_bytes_of(leaves_of(document, options), options), 1 << 56)
+
   flattening.key_bytes(document, options)
 }
 

@@ -82,11 +82,22 @@ fn add_pairs(
 }
 
 pub fn key_bytes(document: Tree, options: Options) -> Size {
-  key_bytes_below(0, document, options.max_depth, options)
+  claim result == min(key_bytes_of(leaves_of(document, options), options), max_count)
+
+  key_bytes_below(0, proof_only([]), document, options.max_depth, options)
 }
 
 // The size of the keys that `add_pairs` writes for `value`, if its own key has `key_size` bytes.
-fn key_bytes_below(key_size: Size, value: Tree, levels: Size, options: Options) -> Size {
+fn key_bytes_below(
+  key_size: Size,
+  place: ProofOnly<List<Step>>,
+  value: Tree,
+  levels: Size,
+  options: Options,
+) -> Size {
+  proved require key_size == min(key_spelling(place, options).size, max_count)
+  claim result == min(key_bytes_of(leaves(value, place, levels), options), max_count)
+
   inner: [Tree] = match value {
     :list(items) => items
     :object(members) => members.values
@@ -97,9 +108,12 @@ fn key_bytes_below(key_size: Size, value: Tree, levels: Size, options: Options) 
 
   var total: Size = 0
   for at, child in inner {
+    invariant total == min(key_bytes_of(first_leaves(value, place, levels, at), options), max_count)
+
     step: Step = if value is :object(members) { :name(members.names[at]) } else { :index(at) }
     child_key_size = min(key_size + keys.step_size(step, key_size == 0, options), max_count)
-    total = min(total + key_bytes_below(child_key_size, child, levels - 1, options), max_count)
+    more = key_bytes_below(child_key_size, proof_only(place + [step]), child, levels - 1, options)
+    total = min(total + more, max_count)
   }
 
   total

@@ -3,7 +3,7 @@
 part proofs/contents, proofs/order, proofs/round_trip
 
 import json { Tree }
-import ./flatdoc { Options, Pair, Problems, flatten, restore }
+import ./flatdoc { Options, Pair, Problems, flatten, key_bytes, restore }
 import ./flattening { Leaf, children, first_leaves, leaves, step_to }
 import ./groups { Entry, below, is_consistent, missing_items, next_steps }
 import ./keys { Step }
@@ -19,6 +19,12 @@ pub fn round_trip(document: Tree, options: Options) -> Tree fails Problems {
   restored = restore(pairs, options)
   proof nesting_is_unique(restored, document, entries_of(pairs, options), 0)
   restored
+}
+
+// A caller who asks first is told the size of the very keys that `flatten` then writes.
+pub proof fn key_bytes_is_exact(document: Tree, options: Options) {
+  claim key_bytes(document, options)
+    == min(flatten(document, options).sum(pair => pair.0.size), 1 << 56)
 }
 
 // These claims don't use the definitions of a nesting, a contradiction or a missing item, so a slip

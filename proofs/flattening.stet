@@ -11,6 +11,10 @@ pub spec fn are_pairs_of(pairs: [(Text, Tree)], all: [Leaf], options: Options) -
   }
 }
 
+pub spec fn key_bytes_of(all: [Leaf], options: Options) -> Int {
+  all.sum(leaf => key_spelling(leaf.path, options).size)
+}
+
 pub spec fn leaves_of(document: Tree, options: Options) -> [Leaf] {
   if document is :object(fields) and fields.names.is_empty() { return [] }
   leaves(document, [], options.max_depth)
