@@ -68,18 +68,19 @@ Other characters, including line breaks, are left alone. If your store or header
 - **JavaScript and Wasm have a smaller stack.** With the default options, no text pairs make `restore_from_text` run out of it. It can run out if you raise `max_depth` or `max_value_depth`, or build a very deep value yourself: a key or a value of 1,000 levels fits, but one of 2,000 to 3,000 panics.
 
 ## What's proved and what's tested
-Proved of `flatten` and `restore`, for all documents, pairs and options. The claims are in flatdoc.stet, proved.stet and keys.stet, and the words that they use are defined in proofs/.
+Proved of `flatten`, `key_bytes` and `restore`, for all documents, pairs and options. The claims are in flatdoc.stet, proved.stet and keys.stet, and the words that they use are defined in proofs/.
 - **A flattened document comes back,** with the same values, items and members, in the same order. That `==` says so too is only tested, since it also compares a hash table that's private to the json package.
 - **No name is misread.** `flatten` writes one pair for each leaf, in order, and each key reads back as its leaf's path.
+- **`key_bytes` is exactly the total size of the keys that `flatten` writes,** or 2^56 if that's less. Its time and memory aren't proved, and were only measured.
 - **Pairs are accepted exactly when** every key can be read, no two contradict each other, and all lists together lack no more items than `max_missing_items` and 10,000,000 allow. Each value is then at its key's path, and the document has nothing else but the containers on the way and those nulls.
 - **Any two keys that contradict each other are named in one report,** if both can be read. If no keys do, no contradiction is reported, and a refusal always has some problem in it.
 - **Reordering or repeating pairs** changes neither whether they're accepted nor the document, apart from the order of members.
 - **An index is read only as the number that's written,** so a huge one is never taken for a smaller one.
 - **A huge index takes no space.** The one function that lays out a list leaves no room for a missing item unless the pairs are accepted. The memory that a call uses isn't proved, and was only measured.
 - **The places in a report's gaps** are together no longer than the keys, as `flatten` would spell them.
-- **Both calls end, and don't panic unless the stack or memory runs out.** No index, slice or sum in the package can fail.
+- **All three calls end, and don't panic unless the stack or memory runs out.** No index, slice or sum in the package can fail.
 
-Checked at run time: the stack. Three functions recurse once for each level, up to `max_depth`, and these are the 3 guards that `stet add` mentions. Comparing two values at one key, or reading one from text, also recurses as deep as the value goes, whatever `max_depth` is. In a native program, two values that you built yourself can be compared at 200,000 levels, but panic at 400,000.
+Checked at run time: the stack. Five functions recurse once for each level, up to `max_depth` or `max_value_depth`, and these are the 5 guards that `stet add` mentions. Reading or writing a text value recurses up to `max_value_depth` too. Comparing two values at one key recurses as deep as they go, and so does copying one in JavaScript or Wasm. In a native program, two values that you built yourself can be compared at 200,000 levels, but panic at 400,000.
 
 Only tested:
 - How names that `flatten` wouldn't write are read or refused, such as those with needless quotes or a quote that's never closed.
@@ -87,4 +88,4 @@ Only tested:
 - All that `flatten_to_text` and `restore_from_text` add: the JSON that they write and read, which values are too deep, that they pass on the pairs and options unchanged, and so the round trip through text.
 - That the stack has room for 10,000 levels in a native program, and for all that the default options allow in JavaScript and Wasm, under Node.
 
-A million pairs take about 0.1 s to flatten, and 0.3 to 0.6 s to restore. Pairs with a gap or a problem take up to three passes in place of one.
+A million pairs take about 0.1 s to flatten, and 0.3 to 0.6 s to restore. Pairs with a gap or a problem take up to three passes in place of one. `key_bytes` takes about 0.05 s for a million pairs, and under 0.02 s and 15 MB for the 400 KB document above. As `flatten` does, it searches each name for the separator, which is slower if you choose a very long one and names match part of it.
