@@ -56,6 +56,16 @@ test "only JSON can be too deep, whatever else is wrong with it" {
     == Problems { bad_values: [too_deep("a")] }
 }
 
+test "values of every kind get the same report in either order" {
+  values = ["1", "null", "x", `"\ud83d"`, "[[]]"]
+  pairs: List<TextPair> = [
+    ("a", values[each(0..values.size)]),
+    (each("a", `"a"`, "b"), values[each(0..values.size)]),
+  ]
+  options = Options { max_value_depth: 1 }
+  expect problems_of(pairs, options) == problems_of(pairs.reversed(), options)
+}
+
 test "writing text fails at the first value that's too deep" {
   document = parse(`{"a":[1],"b":[[]],"c":[[2]]}`)
   shallow = Options { max_depth: 1, max_value_depth: 1 }
