@@ -52,7 +52,7 @@ pub fn Problems.is_empty(self) -> Bool {
 
 internal fn Problems.sort(edit self) {
   @bad_keys.sort_by(bad => bad.key[..])
-  @bad_values.sort_by(bad => bad.key[..])
+  @bad_values.sort_by(bad => (bad.key[..], Int(bad.fault)))
   @contradictions.sort_by(contradiction => contradiction.place[..])
   @gaps.sort_by(gap => gap.place[..])
 }
