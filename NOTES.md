@@ -13,17 +13,23 @@ None.
 7. With the default options, no text pairs make `restore_from_text` run out of stack, in a native, JavaScript or Wasm build.
 8. Whatever `flatten_to_text` writes, `restore_from_text` gives back as the original, with the same options.
 9. `key_bytes` gives exactly the size of the keys that `flatten` writes, up to 2^56. Its time and memory follow the size of my document, and not that of the keys.
+10. With `for_headers`, every key that's written is one or more of `a` to `z`, digits, `-`, `_`, `.` and `%`, and every text value is printable ASCII, whatever my document and prefix.
+11. My document comes back from among any pairs that aren't mine, and with `for_headers`, however the ASCII case of its keys was changed.
 
 ## Other rules
 - The depth limit, `max_depth`, stops flattening, and doesn't refuse the document. What lies below it stays together as one value. Restoring refuses a key with more steps than the limit, which flattening never writes.
 - An index is huge when its gaps exceed the allowance, so a complete list of any length comes back. The allowance is `max_missing_items`, and 10,000,000 at most. A larger setting counts as that, and isn't an error.
 - An object's members follow the order of the pairs, so they come back in their original order only if the pairs keep theirs.
 - A text value with half a surrogate pair is refused, and with it the document. It's never repaired.
-- `{}` flattens to no pairs, and no pairs restore to `{}`. Any other document without members or items has one pair, whose key is empty.
+- `{}` flattens to no pairs, and no pairs restore to `{}`. Any other document without members or items has one pair, whose key is the prefix alone, or empty if there is none.
 - `[]` and `{}` count as values, so `a = []` contradicts `a[0] = 1`. So does a value that the depth limit kept together, with any key below it.
 - A pair that's repeated with the same value is accepted. Numbers are compared as written, so `1` and `1.0` differ, and so do two objects with their members in different orders. Spaces and escapes in a text value's JSON don't count.
-- Needless quotes are accepted, so `"a"` and `a` are the same place.
-- An empty name without quotes (`a..b`) and an index with a leading zero (`a[01]`, or `a.01` in the separated style) are refused.
+- Needless quotes are accepted, so `"a"` and `a` are the same place. With `for_headers` quotes are refused, and needless escapes are accepted, but only after the prefix: `%64oc.a` isn't mine.
+- An empty name without quotes (`a..b`) and an index with a leading zero (`a[01]`, or `a.01` in the separated style or with `for_headers`) are refused.
+- A key with several faults is reported once, for its first bad step. With `for_headers`, that step's fault is its first stray character or broken escape, and UTF-8 is checked only if it has neither.
+- A pair that isn't mine is skipped without its value being read, and a long prefix doesn't make that slower than reading its key.
+- With a prefix, a message calls the whole document by that prefix, and not "the document".
+- A text value that only reaches 1 GiB once it's escaped for headers is refused as unreadable, like any other of that size.
 - Nothing inside a contradicted place is reported separately. Its keys are all in that one report, and any further problem among them shows once it's settled.
 - Any gap inside a list that has one is only counted, in that list's report, and the count stops at 2^56.
 - A text value that isn't JSON is reported as unreadable, however many brackets it opens. JSON that's too deep is reported as that, even if it also repeats a name or has half a surrogate pair.
