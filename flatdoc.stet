@@ -35,7 +35,7 @@ pub type Pair = (Text, Tree)
 pub type TextPair = (Text, Text)
 
 // Returns the document's pairs, in the document's order. `{}` has none, and any other document
-// without members or items has one, whose key is empty.
+// without members or items has one, whose key is just the prefix.
 pub fn flatten(document: Tree, options: Options = Options {}) -> List<Pair> {
   claim terminates
   claim never panics except ["deep recursion"]
@@ -57,14 +57,15 @@ pub fn key_bytes(document: Tree, options: Options = Options {}) -> Size {
 }
 
 // Rebuilds a document from pairs in any order, or fails with all that's wrong with them. An
-// object's members come in the order in which the pairs first mention them.
+// object's members come in the order in which the pairs first mention them. With a prefix, the
+// pairs that aren't under it are skipped.
 pub fn restore(pairs: [Pair], options: Options = Options {}) -> Tree fails Problems {
   spec entries = entries_of(pairs, options)
   claim terminates
   claim never panics except ["deep recursion", "deep values"]
 
-  // Pairs are accepted exactly when every key can be read, no two contradict each other, and the
-  // allowance covers the gaps of all lists together.
+  // Pairs are accepted exactly when every key under the prefix can be read, no two contradict each
+  // other, and the allowance covers the gaps of all lists together.
   claim succeeds == is_acceptable(pairs, options)
 
   // The document has just what the pairs give, and null for each missing item.
@@ -100,8 +101,11 @@ pub fn flatten_to_text(document: Tree, options: Options = Options {}) -> List<Te
 // Like `restore`, but reads each value as JSON, and refuses one that's deeper than
 // `max_value_depth`.
 pub fn restore_from_text(pairs: [TextPair], options: Options = Options {}) -> Tree fails Problems {
+  root = keys.write_key([], options)
   var parsed = List<Pair>(), bad_values = List<BadValue>()
   for (key, text) in pairs {
+    if not keys.is_under(key, root, options) { continue }
+
     value = read_value(text, options) catch fault {
       bad_values.push(BadValue { key, fault })
       Tree.null  // No document is returned now, but the key still has to be checked.

@@ -12,11 +12,15 @@ const max_count = 1 << 56
 pub fn flatten(document: Tree, options: Options) -> List<(Text, Tree)> {
   claim are_pairs_of(result, leaves_of(document, options), options)
 
-  var pairs = List<(Text, Tree)>(), key = ""
-  if document is :object(members) and members.names.is_empty() { return pairs }
+  if has_no_pairs(document) { return [] }
 
+  var pairs = List<(Text, Tree)>(), key = keys.write_key([], options)
   add_pairs(edit pairs, edit key, proof_only([]), document, options.max_depth, options)
   pairs
+}
+
+fn has_no_pairs(document: Tree) -> Bool {
+  document is :object(members) and members.names.is_empty()
 }
 
 // Adds the pairs of `value`, which is at `key`, and leaves `key` as it was.
@@ -84,7 +88,10 @@ fn add_pairs(
 pub fn key_bytes(document: Tree, options: Options) -> Size {
   claim result == min(key_bytes_of(leaves_of(document, options), options), max_count)
 
-  key_bytes_below(0, proof_only([]), document, options.max_depth, options)
+  if has_no_pairs(document) { return 0 }
+
+  root = keys.write_key([], options)
+  key_bytes_below(root.size, proof_only([]), document, options.max_depth, options)
 }
 
 // The size of the keys that `add_pairs` writes for `value`, if its own key has `key_size` bytes.

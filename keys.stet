@@ -1,7 +1,8 @@
 // Spells a path through a document as a key, and reads it back.
 //
 // A name is written as it is unless it could be misread. Then it goes in double quotes, and each
-// quote inside it is doubled: `hosts."example.com".ports[0]`. The empty key is the whole document.
+// quote inside it is doubled: `hosts."example.com".ports[0]`. Every key begins with the prefix,
+// which may be empty, and which alone is the whole document.
 
 part proofs/keys
 
@@ -24,13 +25,13 @@ pub table KeyFault | description: Str {
 pub fn write_key(path: [Step], options: Options) -> Text {
   claim result.bytes == key_spelling(path, options)
 
-  var key = ""
+  var key = options.prefix
   for step in path { add_step(edit key, step, options) }
 
   key
 }
 
-// No step is spelled as nothing, so only the first one finds the key empty.
+// No step is spelled as nothing, so only the first one can find the key empty.
 pub fn add_step(edit key: Text, step: Step, options: Options) {
   claim key.bytes == old key.bytes + step_spelling(step, old key.size == 0, options)
 
@@ -91,7 +92,21 @@ fn add_quoted(edit key: Text, name: Str) {
   key.push('"')
 }
 
-pub fn read_key(key: Str, options: Options) -> List<Step> fails KeyFault {
+// Whether the key belongs to the document, and not to something else in its store. `root` is the
+// whole document's key, which the caller writes once for all its pairs.
+pub fn is_under(key: Str, root: Str, options: Options) -> Bool {
+  proved require root.bytes == root_spelling(options)
+  claim result == is_mine(key, options)
+
+  if root.is_empty() { return true }
+  if not key.starts_with(root) { return false }
+
+  key.size == root.size or opens_step(key, root.size, options)
+}
+
+// Reads the steps of one of the document's keys, which follow its first `root_size` bytes.
+pub fn read_key(key: Str, options: Options, root_size: Size = 0) -> List<Step> fails KeyFault {
+  proved require is_mine(key, options), root_size == root_spelling(options).size
   claim never panics
   claim terminates
   claim if succeeds { result.size <= options.max_depth }
@@ -101,7 +116,7 @@ pub fn read_key(key: Str, options: Options) -> List<Step> fails KeyFault {
     }
   }
 
-  var path = List<Step>(), at: Size = 0
+  var path = List<Step>(), at = root_size
   while at < key.size {
     decreases key.size - at
     invariant every written: List<Step> {
@@ -261,10 +276,16 @@ fn bare_end(key: [u8], start: Size, options: Options) -> Size {
   claim every at in start..result { not starts_step(key, at, options) }
 
   for at in start..key.size {
-    if opens_bracket(key, at, options) or key[at..].starts_with(options.separator) { return at }
+    if opens_step(key, at, options) { return at }
   }
 
   key.size
+}
+
+fn opens_step(key: [u8], at: Size, options: Options) -> Bool {
+  require at < key.size
+
+  opens_bracket(key, at, options) or key[at..].starts_with(options.separator)
 }
 
 fn opens_bracket(key: [u8], at: Size, options: Options) -> Bool {

@@ -54,11 +54,14 @@ fn read_entries(
 ) -> List<Entry> {
   from pairs
   claim result == entries_of(pairs, options)
-  claim bad_keys.size == old bad_keys.size + pairs.size - result.size
+  claim bad_keys.size == old bad_keys.size + my_pairs(pairs, options).size - result.size
 
+  root = keys.write_key([], options)
   var entries = List<Entry>()
   for (key, value) in pairs {
-    path = keys.read_key(key, options) catch fault {
+    if not keys.is_under(key, root, options) { continue }
+
+    path = keys.read_key(key, options, root.size) catch fault {
       bad_keys.push(BadKey { key, fault })
       continue
     }

@@ -28,6 +28,9 @@ pub data Options {
   // The most lists and objects that may lie inside one another in a value that's written or read as
   // text. The default fits the stack in JavaScript and Wasm. `flatten` and `restore` ignore this.
   max_value_depth: Depth = 500,
+  // What every key begins with, so that the document can share its store. Restoring skips the pairs
+  // that don't have it. It stands where a first name would, but is never quoted, and isn't a level.
+  prefix: Text = "",
 }
 
 internal fn Options.allowance(self) -> Size { min(@max_missing_items, most_missing_items) }

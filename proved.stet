@@ -30,10 +30,13 @@ pub proof fn key_bytes_is_exact(document: Tree, options: Options) {
 // These claims don't use the definitions of a nesting, a contradiction or a missing item, so a slip
 // in one of those can't hide here.
 pub fn restore_does_no_harm(pairs: [Pair], options: Options) -> Tree fails Problems {
-  // No pair is dropped or overwritten: following its key leads to its value.
+  // No pair of mine is dropped or overwritten: following its key leads to its value.
   claim if succeeds {
     every (key, value) in pairs {
-      keys.read_key(key, options) returns path and value_at(result, path) == value
+      if keys.is_mine(key, options) {
+        keys.read_key(key, options, keys.root_spelling(options).size) returns path
+          and value_at(result, path) == value
+      }
     }
   }
 

@@ -5,14 +5,23 @@ part of keys
 // No name or index is ever misread.
 pub proof fn key_reads_back(path: [Step], options: Options) {
   require path.size <= options.max_depth
-  claim read_key(write_key(path, options), options) == path
+  claim read_key(write_key(path, options), options, write_key([], options).size) == path
+}
+
+// The key of the whole document.
+pub spec fn root_spelling(options: Options) -> [u8] { options.prefix.bytes }
+
+// Without a prefix every key is mine. With one, a key is the prefix alone, or goes on with a step.
+pub spec fn is_mine(key: [u8], options: Options) -> Bool {
+  root_spelling(options).is_empty() or stands_at(key, 0, root_spelling(options), options)
 }
 
 pub spec fn key_spelling(path: [Step], options: Options) -> [u8] {
-  claim result.size >= path.size
+  claim result.size >= root_spelling(options).size + path.size
 
-  last = path.last() else return []
-  key_spelling(path[..path.size - 1], options) + step_spelling(last, path.size == 1, options)
+  last = path.last() else return root_spelling(options)
+  before = key_spelling(path[..path.size - 1], options)
+  before + step_spelling(last, before.is_empty(), options)
 }
 
 spec fn step_spelling(step: Step, is_first: Bool, options: Options) -> [u8] {

@@ -2,23 +2,30 @@
 
 part of nesting
 
-// The pairs whose keys can be read, with their paths.
+pub spec fn my_pairs(pairs: [(Text, Tree)], options: Options) -> [(Text, Tree)] {
+  pairs.filter(pair => keys.is_mine(pair.0, options))
+}
+
+// Those of my pairs whose keys can be read, with their paths.
 pub spec fn entries_of(pairs: [(Text, Tree)], options: Options) -> [Entry] {
-  claim result.size <= pairs.size
+  claim result.size <= my_pairs(pairs, options).size
 
   // An entry borrows straight from `pairs`. If the pair is given a name first, that borrow dangles
   // when `stet test --coverage` runs this function.
   if pairs.is_empty() { return [] }
   last = pairs.size - 1
   earlier = entries_of(pairs[..last], options)
-  path = keys.read_key(pairs[last].0, options) catch _ { return earlier }
+  if not keys.is_mine(pairs[last].0, options) { return earlier }
+
+  root_size = keys.root_spelling(options).size
+  path = keys.read_key(pairs[last].0, options, root_size) catch _ { return earlier }
   earlier + [Entry { key: pairs[last].0, path, value: pairs[last].1 }]
 }
 
-// Every key can be read, no two contradict each other, and the allowance covers all the gaps.
+// All my keys can be read, no two contradict each other, and the allowance covers all the gaps.
 pub spec fn is_acceptable(pairs: [(Text, Tree)], options: Options) -> Bool {
   entries = entries_of(pairs, options)
-  entries.size == pairs.size
+  entries.size == my_pairs(pairs, options).size
     and is_consistent(entries, 0)
     and missing_items(entries, 0) <= min(options.max_missing_items, 10_000_000)
 }

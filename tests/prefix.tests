@@ -1,0 +1,83 @@
+// A document that shares its store with other keys.
+
+import flatdoc {
+  BadKey, BadValue, Contradiction, Gap, IndexStyle, Options, Problems, TextPair, flatten_to_text,
+  key_bytes, restore_from_text,
+}
+import json { Tree }
+
+const app = Options { prefix: "app" }
+
+fn parse(source: Str) -> Tree { json.parse(source).tree() }
+
+fn check_pairs(source: Str, pairs: [TextPair], size: Size) {
+  options = Options { prefix: "svc.web", max_depth: 1 }
+  expect flatten_to_text(parse(source), options) == pairs
+  expect restore_from_text(pairs, options).json() == source
+  expect key_bytes(parse(source), options) == size
+}
+
+test "a prefix stands where a first name would, but isn't quoted and isn't a level" {
+  check_pairs(`{"a.b":{"c":1}}`, [(`svc.web."a.b"`, `{"c":1}`)], 13)
+  check_pairs("[5]", [("svc.web[0]", "5")], 10)
+  check_pairs("[]", [("svc.web", "[]")], 7)
+  check_pairs(`{}`, [], 0)
+}
+
+test "pairs that aren't under the prefix are skipped" {
+  pairs: List<TextPair> = [
+    ("app.port", "80"),
+    ("apple.x", "1"),
+    ("App.port", "81"),
+    (`"app".y`, "2"),
+    ("other..z", "x"),
+    ("jobs[4000000000]", "1"),
+  ]
+  expect restore_from_text(pairs, app).json() == `{"port":80}`
+  expect restore_from_text(pairs[1..], app).json() == `{}`
+  expect flatdoc.restore(pairs.map(pair => (pair.0, Tree.null)), app).json() == `{"port":null}`
+}
+
+test "a bracket follows the prefix only in the brackets style" {
+  options = Options { ..app, index_style: :separated }
+  expect restore_from_text([("app.0", "1"), ("app[1]", "2")], options).json() == "[1]"
+}
+
+test "a report's keys and places have the prefix" {
+  pairs: List<TextPair> = [
+    ("app.", "1"),
+    ("app.a", "1"),
+    ("app.a.b", "2"),
+    ("app.c[2]", "1"),
+    ("app.d", "x"),
+  ]
+  expected = Problems {
+    bad_keys: [BadKey { key: "app.", fault: :empty_name }],
+    bad_values: [BadValue { key: "app.d" }],
+    contradictions: [Contradiction { place: "app.a", as_value: ["app.a"], as_object: ["app.a.b"] }],
+    gaps: [Gap { place: "app.c", last_index: 2, first_missing: 0, missing: 2 }],
+  }
+
+  expect restore_from_text(pairs, app) fails expected
+}
+
+test "the prefix alone is the whole document's place" {
+  whole = Contradiction { place: "app", as_value: ["app"], as_object: ["app.x"] }
+  expected = Problems { contradictions: [whole] }
+  expect restore_from_text([("app", "1"), ("app.x", "2")], app) fails expected
+}
+
+test "a document comes back under an awkward prefix, beside keys that nearly have it" {
+  prefix = each("a_", "_", ".", `"`, `"a"`, "a[", "[0]", "7", "é")
+  options = Options { prefix, separator: each(".", "__", "→"), index_style: each(IndexStyle.all) }
+  others: List<TextPair> = [("", "x"), ("{prefix}_", "x"), ("{prefix}é", "x"), ("è{prefix}", "x")]
+  for source in ["7", "[[],[1]]", `{}`, `{"":{"_":1},"0":2,"_a":[3],"\"":4}`] {
+    pairs = others + flatten_to_text(parse(source), options) + others
+    expect restore_from_text(pairs, options).json() == source
+  }
+}
+
+test "a long prefix over many items is measured, though its keys would fill the memory" {
+  document = Tree.list(List.filled(100_000, json.from_int(0)))
+  expect key_bytes(document, Options { prefix: "x".repeat(200_000) }) == 20_000_688_890
+}
