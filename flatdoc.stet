@@ -101,7 +101,7 @@ pub fn flatten_to_text(document: Tree, options: Options = Options {}) -> List<Te
 // Like `restore`, but reads each value as JSON, and refuses one that's deeper than
 // `max_value_depth`.
 pub fn restore_from_text(pairs: [TextPair], options: Options = Options {}) -> Tree fails Problems {
-  root = keys.write_key([], options)
+  root = keys.write_root(options)
   var parsed = List<Pair>(), bad_values = List<BadValue>()
   for (key, text) in pairs {
     if not keys.is_under(key, root, options) { continue }

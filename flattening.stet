@@ -14,7 +14,7 @@ pub fn flatten(document: Tree, options: Options) -> List<(Text, Tree)> {
 
   if has_no_pairs(document) { return [] }
 
-  var pairs = List<(Text, Tree)>(), key = keys.write_key([], options)
+  var pairs = List<(Text, Tree)>(), key = keys.write_root(options)
   add_pairs(edit pairs, edit key, proof_only([]), document, options.max_depth, options)
   pairs
 }
@@ -90,7 +90,7 @@ pub fn key_bytes(document: Tree, options: Options) -> Size {
 
   if has_no_pairs(document) { return 0 }
 
-  root = keys.write_key([], options)
+  root = keys.write_root(options)
   key_bytes_below(root.size, proof_only([]), document, options.max_depth, options)
 }
 

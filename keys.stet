@@ -3,9 +3,12 @@
 // A name is written as it is unless it could be misread. Then it goes in double quotes, and each
 // quote inside it is doubled: `hosts."example.com".ports[0]`. Every key begins with the prefix,
 // which may be empty, and which alone is the whole document.
+//
+// With `for_headers`, a name is spelled as escapes.stet says, and never quoted.
 
 part proofs/keys
 
+import ./escapes
 import ./options { Options }
 
 // One level of a path: a member of an object, or an item of a list.
@@ -20,31 +23,45 @@ pub table KeyFault | description: Str {
   unclosed_bracket | "has a bracket that's never closed"
   huge_index       | "has an index that's too large for any list"
   too_deep         | "has more levels than max_depth allows"
+  bad_character    | "has a character that has to be escaped in a header"
+  bad_escape       | "has a % without two hex digits after it"
+  not_utf8         | "has escapes that don't make UTF-8"
 }
 
 pub fn write_key(path: [Step], options: Options) -> Text {
   claim result.bytes == key_spelling(path, options)
 
-  var key = options.prefix
+  var key = write_root(options)
   for step in path { add_step(edit key, step, options) }
 
   key
+}
+
+// Returns the whole document's key, which all its other keys begin with.
+pub fn write_root(options: Options) -> Text {
+  claim result.bytes == root_spelling(options)
+
+  if not options.for_headers { return options.prefix }
+
+  // Without any prefix, a member could pose as a header such as `host`.
+  if options.prefix.is_empty() { "doc" } else { escapes.write_prefix(options.prefix) }
 }
 
 // No step is spelled as nothing, so only the first one can find the key empty.
 pub fn add_step(edit key: Text, step: Step, options: Options) {
   claim key.bytes == old key.bytes + step_spelling(step, old key.size == 0, options)
 
-  if step is :index(index) and options.index_style is :brackets {
+  if step is :index(index) and options.has_brackets() {
     key.push('[')
     key.add_int(index)
     key.push(']')
     return
   }
 
-  if not key.is_empty() { key.add(options.separator) }
+  if not key.is_empty() { key.add(options.joiner()) }
   match step {
     :index(index) => key.add_int(index)
+    :name(name) if options.for_headers => escapes.add_name(edit key, name)
     :name(name) if needs_quotes(name, options) => add_quoted(edit key, name)
     :name(name) => key.add(name)
   }
@@ -56,8 +73,8 @@ pub fn step_size(step: Step, is_first: Bool, options: Options) -> Int {
 
   var alone = ""
   add_step(edit alone, step, options)
-  is_bracketed = step is :index(_) and options.index_style is :brackets
-  if is_first or is_bracketed { alone.size } else { options.separator.size + alone.size }
+  is_bracketed = step is :index(_) and options.has_brackets()
+  if is_first or is_bracketed { alone.size } else { options.joiner().size + alone.size }
 }
 
 fn needs_quotes(name: Str, options: Options) -> Bool {
@@ -66,7 +83,7 @@ fn needs_quotes(name: Str, options: Options) -> Bool {
   if name.is_empty() or name[0] == '"' or is_bare_index(name, options) { return true }
 
   for at in 0..name.size {
-    if opens_bracket(name, at, options) or begins_separator(name, at, options.separator) {
+    if opens_bracket(name, at, options) or begins_separator(name, at, options.joiner()) {
       return true
     }
   }
@@ -92,16 +109,21 @@ fn add_quoted(edit key: Text, name: Str) {
   key.push('"')
 }
 
-// Whether the key belongs to the document, and not to something else in its store. `root` is the
-// whole document's key, which the caller writes once for all its pairs.
+// Whether the key belongs to the document, and not to something else in its store. The caller
+// writes `root` once for all its pairs, since it may be far longer than their keys.
 pub fn is_under(key: Str, root: Str, options: Options) -> Bool {
   proved require root.bytes == root_spelling(options)
   claim result == is_mine(key, options)
 
   if root.is_empty() { return true }
-  if not key.starts_with(root) { return false }
 
-  key.size == root.size or opens_step(key, root.size, options)
+  has_root = if options.for_headers {
+    key.starts_with_no_case_ascii(root)
+  } else {
+    key.starts_with(root)
+  }
+
+  has_root and (key.size == root.size or opens_step(key, root.size, options))
 }
 
 // Reads the steps of one of the document's keys, which follow its first `root_size` bytes.
@@ -109,6 +131,21 @@ pub fn read_key(key: Str, options: Options, root_size: Size = 0) -> List<Step> f
   proved require is_mine(key, options), root_size == root_spelling(options).size
   claim never panics
   claim terminates
+  claim if succeeds { result.size <= options.max_depth }
+  claim every written: List<Step> {
+    if is_same_key(key, key_spelling(written, options), options)
+        and written.size <= options.max_depth {
+      succeeds and result == written
+    }
+  }
+
+  if options.for_headers { return read_steps(key.lower_ascii(), root_size, options) }
+
+  read_steps(key, root_size, options)
+}
+
+fn read_steps(key: Str, root_size: Size, options: Options) -> List<Step> fails KeyFault {
+  proved require root_size == root_spelling(options).size
   claim if succeeds { result.size <= options.max_depth }
   claim every written: List<Step> {
     if key.bytes == key_spelling(written, options) and written.size <= options.max_depth {
@@ -162,9 +199,9 @@ fn read_step(key: Str, at: Size, options: Options) -> (Step, Size) fails KeyFaul
   }
 
   if opens_bracket(key, at, options) { return read_bracketed(key, at) }
-  if at > 0 and not key.bytes[at..].starts_with(options.separator) { fail :no_separator }
+  if at > 0 and not key.bytes[at..].starts_with(options.joiner()) { fail :no_separator }
 
-  start = if at == 0 { 0 } else { at + options.separator.size }
+  start = if at == 0 { 0 } else { at + options.joiner().size }
 
   // What follows a closing quote is never another quote, so a quoted name ends where it should.
   prove every name: Text {
@@ -179,7 +216,8 @@ fn read_step(key: Str, at: Size, options: Options) -> (Step, Size) fails KeyFaul
     }
   }
 
-  if key.get(start) == '"' { read_quoted(key, start) } else { read_bare(key, start, options) }
+  is_quoted = key.get(start) == '"' and not options.for_headers
+  if is_quoted { read_quoted(key, start) } else { read_bare(key, start, options) }
 }
 
 fn read_bracketed(key: Str, start: Size) -> (Step, Size) fails KeyFault {
@@ -228,17 +266,25 @@ fn read_bare(key: Str, start: Size, options: Options) -> (Step, Size) fails KeyF
   require start <= key.size and key.is_boundary(start)
   claim if succeeds { start < result.1 <= key.size }
   claim if succeeds and result.0 is :index(index) {
-    options.index_style is :separated and key.bytes[start..result.1] == decimal(index)
+    not options.has_brackets() and key.bytes[start..result.1] == decimal(index)
   }
 
   claim every name: Text {
-    if is_plain(name, options) and stands_at(key, start, name, options) {
+    if not options.for_headers
+        and is_plain(name, options)
+        and stands_at(key, start, name, options) {
       succeeds and result.0 == :name(name) and result.1 == start + name.size
     }
   }
 
+  claim every name: Text {
+    if options.for_headers and stands_at(key, start, escapes.name_spelling(name), options) {
+      succeeds and result.0 == :name(name) and result.1 == start + escapes.name_spelling(name).size
+    }
+  }
+
   claim every index: Size {
-    if options.index_style is :separated and stands_at(key, start, decimal(index), options) {
+    if not options.has_brackets() and stands_at(key, start, decimal(index), options) {
       succeeds and result.0 == :index(index) and result.1 == start + decimal(index).size
     }
   }
@@ -247,7 +293,9 @@ fn read_bare(key: Str, start: Size, options: Options) -> (Step, Size) fails KeyF
   if end == start { fail :empty_name }
 
   word = key[start..end]
-  (if is_bare_index(word, options) { :index(read_index(word)) } else { :name(word) }, end)
+  if is_bare_index(word, options) { return (:index(read_index(word)), end) }
+
+  (:name(if options.for_headers { escapes.read_name(word) } else { word }), end)
 }
 
 // A leading zero is refused because `codes.007` is as likely to be a name that lacks its quotes.
@@ -266,7 +314,7 @@ fn read_index(digits: [u8]) -> Size fails KeyFault {
 }
 
 fn is_bare_index(word: [u8], options: Options) -> Bool {
-  options.index_style is :separated and word.all(byte => byte.is_digit())
+  not options.has_brackets() and word.all(byte => byte.is_digit())
 }
 
 // Returns where the unquoted name or index that begins at `start` ends.
@@ -285,11 +333,11 @@ fn bare_end(key: [u8], start: Size, options: Options) -> Size {
 fn opens_step(key: [u8], at: Size, options: Options) -> Bool {
   require at < key.size
 
-  opens_bracket(key, at, options) or key[at..].starts_with(options.separator)
+  opens_bracket(key, at, options) or key[at..].starts_with(options.joiner())
 }
 
 fn opens_bracket(key: [u8], at: Size, options: Options) -> Bool {
   require at < key.size
 
-  options.index_style is :brackets and key[at] == '['
+  options.has_brackets() and key[at] == '['
 }

@@ -56,7 +56,7 @@ fn read_entries(
   claim result == entries_of(pairs, options)
   claim bad_keys.size == old bad_keys.size + my_pairs(pairs, options).size - result.size
 
-  root = keys.write_key([], options)
+  root = keys.write_root(options)
   var entries = List<Entry>()
   for (key, value) in pairs {
     if not keys.is_under(key, root, options) { continue }

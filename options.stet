@@ -31,7 +31,17 @@ pub data Options {
   // What every key begins with, so that the document can share its store. Restoring skips the pairs
   // that don't have it. It stands where a first name would, but is never quoted, and isn't a level.
   prefix: Text = "",
+  // Writes only what a message header can carry, and reads keys in any case. `separator` and
+  // `index_style` are then ignored, and an empty prefix counts as "doc".
+  for_headers: Bool = false,
 }
+
+// The separator that keys really have.
+internal fn Options.joiner(self) -> Str {
+  if @for_headers { "." } else { @separator }
+}
+
+internal fn Options.has_brackets(self) -> Bool { @index_style is :brackets and not @for_headers }
 
 internal fn Options.allowance(self) -> Size { min(@max_missing_items, most_missing_items) }
 

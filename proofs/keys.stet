@@ -5,15 +5,28 @@ part of keys
 // No name or index is ever misread.
 pub proof fn key_reads_back(path: [Step], options: Options) {
   require path.size <= options.max_depth
-  claim read_key(write_key(path, options), options, write_key([], options).size) == path
+  claim read_key(write_key(path, options), options, write_root(options).size) == path
 }
 
 // The key of the whole document.
-pub spec fn root_spelling(options: Options) -> [u8] { options.prefix.bytes }
+pub spec fn root_spelling(options: Options) -> [u8] {
+  if not options.for_headers { return options.prefix.bytes }
+  if options.prefix.is_empty() { "doc".bytes } else { escapes.prefix_spelling(options.prefix) }
+}
+
+// In headers, keys that differ only in the case of their ASCII letters are the same.
+pub spec fn is_same_key(a: [u8], b: [u8], options: Options) -> Bool {
+  if options.for_headers { a.lower_ascii() == b.lower_ascii() } else { a == b }
+}
 
 // Without a prefix every key is mine. With one, a key is the prefix alone, or goes on with a step.
 pub spec fn is_mine(key: [u8], options: Options) -> Bool {
-  root_spelling(options).is_empty() or stands_at(key, 0, root_spelling(options), options)
+  root = root_spelling(options)
+  if root.is_empty() { return true }
+
+  key.size >= root.size
+    and is_same_key(key[..root.size], root, options)
+    and (key.size == root.size or starts_step(key, root.size, options))
 }
 
 pub spec fn key_spelling(path: [Step], options: Options) -> [u8] {
@@ -27,11 +40,9 @@ pub spec fn key_spelling(path: [Step], options: Options) -> [u8] {
 spec fn step_spelling(step: Step, is_first: Bool, options: Options) -> [u8] {
   claim result.size > 0
 
-  if step is :index(index) and options.index_style is :brackets {
-    return ['['] + decimal(index) + [']']
-  }
+  if step is :index(index) and options.has_brackets() { return ['['] + decimal(index) + [']'] }
 
-  if is_first { word(step, options) } else { options.separator.bytes + word(step, options) }
+  if is_first { word(step, options) } else { options.joiner().bytes + word(step, options) }
 }
 
 // A step that isn't in brackets, without the separator before it.
@@ -40,6 +51,7 @@ spec fn word(step: Step, options: Options) -> [u8] {
 
   match step {
     :index(index) => decimal(index)
+    :name(name) if options.for_headers => escapes.name_spelling(name)
     :name(name) => if is_plain(name, options) { name.bytes } else { ['"'] + doubled(name) + ['"'] }
   }
 }
@@ -47,8 +59,8 @@ spec fn word(step: Step, options: Options) -> [u8] {
 spec fn is_plain(name: [u8], options: Options) -> Bool {
   name.size > 0
     and name[0] != '"'
-    and not (options.index_style is :separated and is_digits(name))
-    and every at in 0..name.size { not starts_step(name + options.separator.bytes, at, options) }
+    and (options.has_brackets() or not is_digits(name))
+    and every at in 0..name.size { not starts_step(name + options.joiner().bytes, at, options) }
 }
 
 spec fn is_digits(text: [u8]) -> Bool {
@@ -58,8 +70,7 @@ spec fn is_digits(text: [u8]) -> Bool {
 spec fn doubled(name: [u8]) -> [u8] { name.replace(['"'], ['"', '"']) }
 
 spec fn starts_step(key: [u8], at: Int, options: Options) -> Bool {
-  (options.index_style is :brackets and key.get(at) == '[')
-    or appears_at(key, options.separator, at)
+  (options.has_brackets() and key.get(at) == '[') or appears_at(key, options.joiner(), at)
 }
 
 // Whether `text` is at `at`, followed by another step or by the end of the key.

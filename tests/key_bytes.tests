@@ -31,6 +31,8 @@ test "awkward names are measured exactly" {
     separator: each(".", "__", "→"),
     index_style: each(IndexStyle.all),
     max_depth: each(1, 2, 100),
+    prefix: each("", "My é"),
+    for_headers: each(false, true),
   }
 
   names = ["", "a", "é→", "a.b", "a_", "_", "07", "a[0]", `"`, `"a""`, `a"`]

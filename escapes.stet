@@ -1,0 +1,85 @@
+// Spells names with only the characters that a message header keeps, and reads them back.
+//
+// Capitals are escaped too, since a header's name may come back in any case: `orderId` is written
+// as `order%49d`.
+
+part proofs/escapes
+
+import ./keys { KeyFault }
+
+// Unlike a name, a prefix is never read back, so it can lose its capitals and keep its dots.
+pub fn write_prefix(prefix: [u8]) -> Text {
+  claim result.bytes == prefix_spelling(prefix)
+
+  var key = ""
+  for byte in prefix {
+    if byte == '.' { key.push('.') } else { add_byte(edit key, byte.lower_ascii()) }
+  }
+
+  key
+}
+
+pub fn add_name(edit key: Text, name: [u8]) {
+  claim key.bytes == old key.bytes + name_spelling(name)
+
+  first = name.first() else return key.push('%')
+
+  // Bare digits would be read as an index.
+  if name.all(byte => byte.is_digit()) {
+    add_escape(edit key, first)
+  } else {
+    add_byte(edit key, first)
+  }
+
+  for byte in name[1..] { add_byte(edit key, byte) }
+}
+
+fn add_byte(edit key: Text, byte: u8) {
+  claim key.bytes == old key.bytes + byte_spelling(byte)
+
+  if stands_for_itself(byte) { key.push(byte) } else { add_escape(edit key, byte) }
+}
+
+fn add_escape(edit key: Text, byte: u8) {
+  claim key.bytes == old key.bytes + escape_of(byte)
+
+  key.push('%')
+  key.push(hex_digit(byte / 16))
+  key.push(hex_digit(byte % 16))
+}
+
+fn hex_digit(value: u8) -> Ascii {
+  require value < 16
+
+  if value < 10 { '0' + value } else { 'a' + (value - 10) }
+}
+
+fn stands_for_itself(byte: u8) -> Bool { byte is 'a'..='z' | '0'..='9' | '-' | '_' }
+
+// Reads one step of a key whose capitals have been lowered.
+pub fn read_name(word: [u8]) -> Text fails KeyFault {
+  if word == ['%'] { return "" }
+
+  var name = List<u8>(), at: Size = 0
+  while at < word.size {
+    decreases word.size - at
+
+    if word[at] == '%' {
+      name.push(read_escape(word, at) else fail :bad_escape)
+      at += 3
+    } else if stands_for_itself(word[at]) {
+      name.push(word[at])
+      at += 1
+    } else {
+      fail :bad_character
+    }
+  }
+
+  name.into_text() else fail :not_utf8
+}
+
+fn read_escape(word: [u8], at: Size) -> u8? {
+  high = try (try word.get(at + 1)).to_digit(16)
+  low = try (try word.get(at + 2)).to_digit(16)
+  u8(16 * high + low)
+}

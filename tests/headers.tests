@@ -1,0 +1,100 @@
+// A document that's carried in message headers.
+
+import flatdoc {
+  BadKey, BadValue, Contradiction, Gap, IndexStyle, KeyFault, Options, Problems, TextPair, flatten,
+  flatten_to_text, key_bytes, restore_from_text,
+}
+import json { Tree }
+
+const headers = Options { for_headers: true }
+
+fn parse(source: Str) -> Tree { json.parse(source).tree() }
+
+fn problems_of(pairs: [TextPair], options: Options = headers) -> Problems {
+  _ = restore_from_text(pairs, options) catch found { return found }
+  Problems {}
+}
+
+test "names are escaped, whatever the separator and index style" {
+  document = parse(`{"404":[[]],"":{"a.b":1},"é %":2,"Id":3,"id":"a\nb😀"}`)
+  options = Options { ..headers, separator: "/", index_style: each(IndexStyle.all) }
+  pairs = flatten_to_text(document, options)
+  expect pairs.map(pair => pair.0)
+    == ["doc.%3404.0", "doc.%.a%2eb", "doc.%c3%a9%20%25", "doc.%49d", "doc.id"]
+  expect restore_from_text(pairs, options) == document
+}
+
+test "a prefix is lowered and escaped, and keys are matched against that spelling" {
+  options = Options { ..headers, prefix: "My App.v2" }
+  expect flatten_to_text(parse("7"), options) == [("my%20app.v2", "7")]
+
+  pairs: List<TextPair> = [("MY%20App.V2", "7"), ("My App.v2", "8"), ("%6dy%20app.v2", "9")]
+  expect restore_from_text(pairs, options).json() == "7"
+  expect flatten(:null, Options { ..headers, prefix: "É%" })[0].0 == "%c3%89%25"
+  expect flatten(:null, Options { ..headers, prefix: "404" })[0].0 == "404"
+}
+
+test "keys that differ in case or by a needless escape are one place" {
+  pairs: List<TextPair> = [
+    ("doc.a", "1"),
+    ("DOC.A", "1"),
+    ("doc.%61", "1"),
+    ("doc.%41", "2"),
+    ("doc.%30", "3"),
+  ]
+  expect restore_from_text(pairs, headers).json() == `{"a":1,"A":2,"0":3}`
+  expect restore_from_text([("doc.0%31.%C3%A9", "1")], headers).json() == `{"01":{"é":1}}`
+
+  expect problems_of([("Doc.Tag", "1"), ("DOC.TAG", "2")]) == Problems {
+    contradictions: [Contradiction { place: "doc.tag", as_value: ["DOC.TAG", "Doc.Tag"] }],
+  }
+}
+
+fn expect_bad_keys(keys: [Str], fault: KeyFault) {
+  for key in keys {
+    expect problems_of([(key, "1")]) == Problems { bad_keys: [BadKey { key, fault }] }
+  }
+}
+
+test "a misspelled key of mine is refused, with its fault" {
+  expect_bad_keys(["doc.a[0]", `doc."a"`, "doc.é", "doc.\u{212a}", "doc.%ff %"], :bad_character)
+  expect_bad_keys(
+    ["doc.a%", "doc.%4g", "doc.%4", "doc.%4.1", "doc.%%", "doc.%+1", "doc.%é"],
+    :bad_escape,
+  )
+  expect_bad_keys(["doc.%ff", "doc.%c0%80", "doc.%ed%a0%bd", "doc.%c3.%a9"], :not_utf8)
+  expect_bad_keys(["doc..a", "DOC."], :empty_name)
+  expect_bad_keys(["doc.a.01"], :bad_index)
+  expect_bad_keys(["doc.99999999999999999999"], :huge_index)
+  expect_bad_keys(["doc" + ".a".repeat(101)], :too_deep)
+  expect problems_of([("doc" + ".a".repeat(100), "1")]).is_empty()
+}
+
+test "a message says what's wrong with a header's key" {
+  expect "{problems_of([("doc.%FF", "1"), ("doc.a%", "1"), ("doc.a[0]", "1")])}"
+    == `the key "doc.%FF" has escapes that don't make UTF-8; `
+      + `the key "doc.a%" has a % without two hex digits after it; `
+      + `the key "doc.a[0]" has a character that has to be escaped in a header`
+}
+
+test "a huge index in a header is refused as a gap" {
+  gap = Gap { place: "doc.a", last_index: 4_000_000_000, first_missing: 0, missing: 4_000_000_000 }
+  expect problems_of([("doc.a.4000000000", "1")]) == Problems { gaps: [gap] }
+}
+
+test "a report has each key as it was given, and each place as flattening spells it" {
+  expect problems_of([("DOC.%4A%61.1", "x")]) == Problems {
+    bad_values: [BadValue { key: "DOC.%4A%61.1" }],
+    gaps: [Gap { place: "doc.%4aa", last_index: 1, first_missing: 0, missing: 1 }],
+  }
+}
+
+test "only a dot follows the prefix in a key of mine" {
+  key = each("doc[0]", "doc/a", "docs.a", "do", "", "%64oc.a", "doc%2ea", "doé", "host")
+  expect restore_from_text([(key, "x")], Options { ..headers, separator: "/" }).json() == `{}`
+}
+
+test "a long escaped name over many items is measured, though its keys would fill the memory" {
+  zeros = Tree.list(List.filled(100_000, json.from_int(0)))
+  expect key_bytes(json.from_members([("X".repeat(200_000), zeros)]), headers) == 60_000_988_890
+}
