@@ -1,7 +1,7 @@
-// Spells names with only the characters that a message header keeps, and reads them back.
+// Spells names and values with only the characters that a message header keeps.
 //
-// Capitals are escaped too, since a header's name may come back in any case: `orderId` is written
-// as `order%49d`.
+// A name's capitals are escaped too, since a header's name may come back in any case: `orderId` is
+// written as `order%49d`.
 
 part proofs/escapes
 
@@ -44,8 +44,12 @@ fn add_escape(edit key: Text, byte: u8) {
   claim key.bytes == old key.bytes + escape_of(byte)
 
   key.push('%')
-  key.push(hex_digit(byte / 16))
-  key.push(hex_digit(byte % 16))
+  add_hex(edit key, byte)
+}
+
+fn add_hex(edit text: Text, byte: u8) {
+  text.push(hex_digit(byte / 16))
+  text.push(hex_digit(byte % 16))
 }
 
 fn hex_digit(value: u8) -> Ascii {
@@ -82,4 +86,31 @@ fn read_escape(word: [u8], at: Size) -> u8? {
   high = try (try word.get(at + 1)).to_digit(16)
   low = try (try word.get(at + 2)).to_digit(16)
   u8(16 * high + low)
+}
+
+// Returns the same JSON in printable ASCII, or none if that takes more than `max_size` bytes. The
+// source mustn't have tabs or line breaks between its values, since only strings can hold escapes.
+pub fn printable_json(source: Str, max_size: Size) -> Text? {
+  var text = ""
+  for char in source.chars {
+    if char is ' '..='~' { text.push(u8(Int(char))) } else { add_json_escape(edit text, char) }
+    if text.size > max_size { return none }
+  }
+
+  text
+}
+
+// JSON escapes UTF-16 units, so a character above U+FFFF takes a surrogate pair.
+pub fn add_json_escape(edit text: Text, char: Char) {
+  code = Int(char)
+  if code <= 0xffff { return add_unit(edit text, u16(code)) }
+
+  add_unit(edit text, u16(0xd800 + (code - 0x10000) / 0x400))
+  add_unit(edit text, u16(0xdc00 + code % 0x400))
+}
+
+fn add_unit(edit text: Text, unit: u16) {
+  text.add(`\u`)
+  add_hex(edit text, u8(unit / 256))
+  add_hex(edit text, u8(unit % 256))
 }

@@ -6,6 +6,7 @@ pub module
 must only panic explicitly
 
 import json { Tree }
+import ./escapes
 import ./flattening { are_pairs_of, key_bytes_of, leaves_of }
 import ./groups { is_consistent }
 import ./keys
@@ -118,9 +119,13 @@ pub fn restore_from_text(pairs: [TextPair], options: Options = Options {}) -> Tr
 }
 
 fn write_value(value: Tree, options: Options) -> Text fails ValueFault {
-  if value.is_within(json.max_size, options.max_value_depth) { return value.json() }
+  if not value.is_within(json.max_size, options.max_value_depth) {
+    fail if is_deeper(value, options.max_value_depth) { :too_deep } else { :unreadable }
+  }
 
-  fail if is_deeper(value, options.max_value_depth) { :too_deep } else { :unreadable }
+  if not options.for_headers { return value.json() }
+
+  escapes.printable_json(value.json(), json.max_size) else fail :unreadable
 }
 
 // This stops after `levels`, so a deeper value takes no more stack.

@@ -1,6 +1,7 @@
 // What can be wrong with a set of pairs.
 
 import json
+import ./escapes
 import ./keys { KeyFault }
 import ./options { most_missing_items }
 
@@ -109,7 +110,7 @@ fn shown(key: Str) -> Text {
   var text = ""
   for char in json.quote(key).chars {
     if char.is_unsafe_to_print() {
-      for unit in "{char}".to_utf16() { text.add(`\u` + Int(unit).hex(4)) }
+      escapes.add_json_escape(edit text, char)
     } else {
       text.push_char(char)
     }

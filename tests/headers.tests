@@ -15,13 +15,66 @@ fn problems_of(pairs: [TextPair], options: Options = headers) -> Problems {
   Problems {}
 }
 
-test "names are escaped, whatever the separator and index style" {
+test "an order comes back from among other headers, in whatever case" {
+  order = parse(`{"orderId":7,"items":[{"sku":"A1"}],"city":"Łódź"}`)
+  options = Options { ..headers, prefix: "X-Order" }
+  city = `"\u0141\u00f3d\u017a"`
+  expect flatten_to_text(order, options)
+    == [("x-order.order%49d", "7"), ("x-order.items.0.sku", `"A1"`), ("x-order.city", city)]
+  expect key_bytes(order, options) == 48
+
+  received: List<TextPair> = [
+    ("Host", "shop"),
+    ("X-ORDER.ORDER%49D", "7"),
+    ("X-Order.Items.0.Sku", `"A1"`),
+    ("x-order-id", "[["),
+    ("X-Order.city", city),
+  ]
+  expect restore_from_text(received, options) == order
+}
+
+test "names and values are escaped, whatever the separator and index style" {
   document = parse(`{"404":[[]],"":{"a.b":1},"é %":2,"Id":3,"id":"a\nb😀"}`)
   options = Options { ..headers, separator: "/", index_style: each(IndexStyle.all) }
   pairs = flatten_to_text(document, options)
-  expect pairs.map(pair => pair.0)
-    == ["doc.%3404.0", "doc.%.a%2eb", "doc.%c3%a9%20%25", "doc.%49d", "doc.id"]
+  expect pairs == [
+    ("doc.%3404.0", "[]"),
+    ("doc.%.a%2eb", "1"),
+    ("doc.%c3%a9%20%25", "2"),
+    ("doc.%49d", "3"),
+    ("doc.id", `"a\nb\ud83d\ude00"`),
+  ]
   expect restore_from_text(pairs, options) == document
+}
+
+test "a value's names are escaped too, but only when it's written as text" {
+  value = parse(`{"É":" ~\u007f\\é"}`)
+  document = Tree.list([value])
+  options = Options { ..headers, max_depth: 1 }
+  expect flatten_to_text(document, options) == [("doc.0", `{"\u00c9":" ~\u007f\\\u00e9"}`)]
+  expect flatten(document, options) == [("doc.0", value)]
+  expect restore_from_text([("doc.0", value.json())], options) == document
+}
+
+test "every character is escaped as it should be, and comes back in a name and in a value" {
+  plane = each(0..=16)
+  var text = "", expected = ""
+  for low in 0..0x10000 {
+    if Char.of(u32(plane * 0x10000 + low)) is some(char) { text.push_char(char) }
+  }
+
+  for unit in Tree.text(text).json().to_utf16() {
+    if 0x20 <= unit <= 0x7e {
+      expected.push(u8(unit))
+    } else {
+      expected.add(`\u` + Int(unit).hex(4))
+    }
+  }
+
+  document = json.from_members([(text, :text(text))])
+  (key, value) = flatten_to_text(document, headers)[0]
+  expect value == expected
+  expect restore_from_text([(key.upper_ascii(), value)], headers) == document
 }
 
 test "a prefix is lowered and escaped, and keys are matched against that spelling" {
