@@ -151,3 +151,64 @@ test "a long escaped name over many items is measured, though its keys would fil
   zeros = Tree.list(List.filled(100_000, json.from_int(0)))
   expect key_bytes(json.from_members([("X".repeat(200_000), zeros)]), headers) == 60_000_988_890
 }
+
+// The document whose one key has this step after its prefix, or none if that's a bad key. This
+// decodes with std's function, and not the package's.
+fn document_of(step: Str) -> Tree? {
+  word = step.lower_ascii()
+  if word == "%" { return json.from_members([("", :null)]) }
+  if word.bytes.all(byte => byte.is_digit()) {
+    index = try word.to_int()
+    return if "{index}" == word { Tree.list(List.filled(index + 1, Tree.null)) } else { none }
+  }
+
+  if not word.bytes.all(byte => byte.is_letter() or byte.is_digit() or "-_%".has(byte)) {
+    return none
+  }
+
+  for after in word.split('%').list()[1..] {
+    if after.size < 2 or after[..2].parse_digits(16) is none { return none }
+  }
+
+  json.from_members([(try (try word.bytes.percent_decode()).into_text(), :null)])
+}
+
+test "every short step is read or refused as a plain decoder says" {
+  pieces = ["", "%", "0", "4", "a", "F", "g", "-", "_", "+", "\"", "é", "%C3", "%a9"]
+  options = Options { ..headers, max_missing_items: 9999 }
+  halves = pieces.flat_map(first => pieces.map(second => first + second))
+  for step in halves.flat_map(first => halves.map(second => first + second)) {
+    pairs: List<TextPair> = [("doc.{step}", "null")]
+    if document_of(step) is some(document) {
+      expect restore_from_text(pairs, options) == document
+    } else {
+      expect problems_of(pairs, options).bad_keys.size == 1
+    }
+  }
+}
+
+test "any document is fit for headers, and comes back from among others in any case" (
+  sample: json.Sample,
+  chosen: Options,
+  others: List<TextPair>,
+  capitals: u8,
+) {
+  options = Options { ..chosen, for_headers: true, max_value_depth: 10_000 }
+  root = flatten(:null, options)[0].0
+  var received = others.filter(pair => not "{pair.0.lower_ascii()}.".starts_with("{root}."))
+  for (key, value) in flatten_to_text(sample.tree(), options) {
+    expect key.size > 0
+      and key.bytes.all(byte => byte is 'a'..='z' | '0'..='9' | '-' | '_' | '.' | '%')
+    expect value.bytes.all(byte => byte is ' '..='~')
+
+    var changed = ""
+    for at, char in key.char_list() {
+      changed.push_char(if ((capitals >> (at % 8)) & 1) == 1 { char.upper_ascii() } else { char })
+    }
+
+    received.push((changed, value))
+    received.push(("{root}-{key}", "[["))
+  }
+
+  expect restore_from_text(received, options) == sample.tree()
+}

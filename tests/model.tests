@@ -156,6 +156,57 @@ fn check_refusal(facts: [Fact], found: Problems, max_missing_items: Size) {
     == if missing > max_missing_items { missing } else { 0 }
 }
 
+// Where the facts are kept, under the prefix `app`, beside pairs that aren't theirs.
+type Store = shared | headers
+
+fn under_prefix(key: Str) -> Text {
+  if key.is_empty() { "app" } else { "app.{key}" }
+}
+
+// Headers change the case of some keys, so that a place is often spelled in two ways.
+fn Store.key(self, key: Str) -> Text {
+  is_raised = self is :headers and depth_of(key) % 2 == 0
+  if is_raised { under_prefix(key).upper_ascii() } else { under_prefix(key) }
+}
+
+fn Store.keys(self, keys: [Text]) -> List<Text> { keys.map(key => @key(key)).sorted() }
+
+// The answer is the one that the facts get alone, but a report has the keys as the store gave them.
+fn check_in_store(facts: [Fact], max_missing_items: Size, store: Store) {
+  options = match store {
+    :shared => Options { prefix: "app", index_style: :separated, max_missing_items }
+    :headers => Options { prefix: "App", for_headers: true, max_missing_items }
+  }
+
+  var pairs = List<TextPair>()
+  for fact in facts {
+    pairs.push((fact.key(), "not JSON"))
+    pairs.push((store.key(fact.key()), fact.leaf.source))
+    pairs.push(("apple.{fact.key()}", "1"))
+  }
+
+  match outcome(facts, max_missing_items) {
+    :restored(expected) => {
+      var document = flatdoc.restore_from_text(pairs, options)
+      document.sort()
+      expect document == expected
+    }
+    :refused(alone) => {
+      expected = Problems {
+        contradictions: alone.contradictions.map(report => Contradiction {
+          place: under_prefix(report.place),
+          as_value: store.keys(report.as_value),
+          as_list: store.keys(report.as_list),
+          as_object: store.keys(report.as_object),
+        }),
+        gaps: alone.gaps.map(gap => Gap { ..gap, place: under_prefix(gap.place) }),
+      }
+
+      expect flatdoc.restore_from_text(pairs, options) fails expected
+    }
+  }
+}
+
 fn check(facts: [Fact], max_missing_items: Size) {
   is_consistent = facts.all(x => facts.all(y => not contradict(x, y)))
   is_acceptable = is_consistent and count_missing(facts) <= max_missing_items
@@ -175,6 +226,8 @@ fn check(facts: [Fact], max_missing_items: Size) {
   for at in 0..facts.size {
     expect outcome(facts[at..] + facts[..at].reversed(), max_missing_items) == answer
   }
+
+  for store in Store.all { check_in_store(facts, max_missing_items, store) }
 }
 
 test "any three short paths agree with the model" {
