@@ -62,11 +62,25 @@ fn stands_for_itself(byte: u8) -> Bool { byte is 'a'..='z' | '0'..='9' | '-' | '
 
 // Reads one step of a key whose capitals have been lowered.
 pub fn read_name(word: [u8]) -> Text fails KeyFault {
+  claim every written: Text {
+    if word == name_spelling(written) { succeeds and result == written }
+  }
+
+  prove every written: Text {
+    if written.size > 0 and word == name_spelling(written) { unescaped(word) == written.bytes }
+  } by {
+    if written.size > 0 { name_reads_back(written) }
+  }
+
   if word == ['%'] { return "" }
 
   var name = List<u8>(), at: Size = 0
   while at < word.size {
     decreases word.size - at
+    invariant name.size <= at <= word.size
+    invariant if unescaped(word) is some(all) {
+      unescaped(word[at..]) is some(rest) and all == name + rest
+    }
 
     if word[at] == '%' {
       name.push(read_escape(word, at) else fail :bad_escape)

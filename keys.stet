@@ -128,12 +128,13 @@ pub fn is_under(key: Str, root: Str, options: Options) -> Bool {
 
 // Reads the steps of one of the document's keys, which follow its first `root_size` bytes.
 pub fn read_key(key: Str, options: Options, root_size: Size = 0) -> List<Step> fails KeyFault {
-  proved require is_mine(key, options), root_size == root_spelling(options).size
+  spec is_after_root = root_size == root_spelling(options).size
   claim never panics
   claim terminates
   claim if succeeds { result.size <= options.max_depth }
   claim every written: List<Step> {
-    if is_same_key(key, key_spelling(written, options), options)
+    if is_after_root
+        and is_same_key(key, key_spelling(written, options), options)
         and written.size <= options.max_depth {
       succeeds and result == written
     }
@@ -145,10 +146,12 @@ pub fn read_key(key: Str, options: Options, root_size: Size = 0) -> List<Step> f
 }
 
 fn read_steps(key: Str, root_size: Size, options: Options) -> List<Step> fails KeyFault {
-  proved require root_size == root_spelling(options).size
+  spec is_after_root = root_size == root_spelling(options).size
   claim if succeeds { result.size <= options.max_depth }
   claim every written: List<Step> {
-    if key.bytes == key_spelling(written, options) and written.size <= options.max_depth {
+    if is_after_root
+        and key.bytes == key_spelling(written, options)
+        and written.size <= options.max_depth {
       succeeds and result == written
     }
   }
@@ -157,7 +160,7 @@ fn read_steps(key: Str, root_size: Size, options: Options) -> List<Step> fails K
   while at < key.size {
     decreases key.size - at
     invariant every written: List<Step> {
-      if key.bytes == key_spelling(written, options) {
+      if is_after_root and key.bytes == key_spelling(written, options) {
         path.size <= written.size
           and path == written[..path.size]
           and at == key_spelling(path, options).size
@@ -165,7 +168,7 @@ fn read_steps(key: Str, root_size: Size, options: Options) -> List<Step> fails K
     }
 
     prove every written: List<Step> {
-      if key.bytes == key_spelling(written, options) {
+      if is_after_root and key.bytes == key_spelling(written, options) {
         path.size < written.size
           and stands_at(key, at, step_spelling(written[path.size], at == 0, options), options)
       }
@@ -293,6 +296,14 @@ fn read_bare(key: Str, start: Size, options: Options) -> (Step, Size) fails KeyF
   if end == start { fail :empty_name }
 
   word = key[start..end]
+  prove every name: Text {
+    if options.for_headers and stands_at(key, start, escapes.name_spelling(name), options) {
+      word.bytes == escapes.name_spelling(name) and not is_digits(word)
+    }
+  } by {
+    escapes.name_is_not_digits(name)
+  }
+
   if is_bare_index(word, options) { return (:index(read_index(word)), end) }
 
   (:name(if options.for_headers { escapes.read_name(word) } else { word }), end)

@@ -7,7 +7,7 @@ import ./flatdoc { Options, Pair, Problems, flatten, key_bytes, restore }
 import ./flattening { Leaf, children, first_leaves, leaves, step_to }
 import ./groups { Entry, below, is_consistent, missing_items, next_steps }
 import ./keys { Step }
-import ./nesting { entries_of, is_nesting }
+import ./nesting { entries_of, is_nesting, my_pairs }
 import ./options { deepest }
 
 // Any document comes back as it was, whatever the options.
@@ -49,12 +49,12 @@ pub fn restore_does_no_harm(pairs: [Pair], options: Options) -> Tree fails Probl
 
   document = restore(pairs, options)
   spec entries = entries_of(pairs, options)
-  proof entries_in_order(pairs, options)
+  proof pairs_are_entries(pairs, options)
   prove every entry in entries { value_at(document, entry.path) == entry.value } by {
     is_found(document, entries, 0, entry)
   }
 
-  proof if not pairs.is_empty() { weight_is_bounded(document, entries, 0) }
+  proof if not entries.is_empty() { weight_is_bounded(document, entries, 0) }
   document
 }
 

@@ -2,18 +2,19 @@
 
 part of proved
 
-proof fn entries_in_order(pairs: [Pair], options: Options) {
-  require entries_of(pairs, options).size == pairs.size
+proof fn pairs_are_entries(pairs: [Pair], options: Options) {
+  require entries_of(pairs, options).size == my_pairs(pairs, options).size
   decreases pairs.size
 
   spec entries = entries_of(pairs, options)
-  claim every at, (key, value) in pairs {
-    keys.read_key(key, options) returns path
-      and entries[at].path == path
-      and entries[at].value == value
+  claim every (key, value) in pairs {
+    if keys.is_mine(key, options) {
+      keys.read_key(key, options, keys.root_spelling(options).size) returns path
+        and any entry in entries { entry.path == path and entry.value == value }
+    }
   }
 
-  if pairs.size > 0 { entries_in_order(pairs[..pairs.size - 1], options) }
+  if pairs.size > 0 { pairs_are_entries(pairs[..pairs.size - 1], options) }
 }
 
 proof fn is_found(tree: Tree, group: [Entry], depth: Int, entry: Entry) {

@@ -8,8 +8,14 @@ pub proof fn key_reads_back(path: [Step], options: Options) {
   claim read_key(write_key(path, options), options, write_root(options).size) == path
 }
 
+pub spec fn is_header_key(key: [u8]) -> Bool {
+  key.size > 0 and every byte in key { byte is 'a'..='z' | '0'..='9' | '-' | '_' | '.' | '%' }
+}
+
 // The key of the whole document.
 pub spec fn root_spelling(options: Options) -> [u8] {
+  claim if options.for_headers { is_header_key(result) }
+
   if not options.for_headers { return options.prefix.bytes }
   if options.prefix.is_empty() { "doc".bytes } else { escapes.prefix_spelling(options.prefix) }
 }
@@ -31,6 +37,7 @@ pub spec fn is_mine(key: [u8], options: Options) -> Bool {
 
 pub spec fn key_spelling(path: [Step], options: Options) -> [u8] {
   claim result.size >= root_spelling(options).size + path.size
+  claim if options.for_headers { is_header_key(result) }
 
   last = path.last() else return root_spelling(options)
   before = key_spelling(path[..path.size - 1], options)
@@ -39,6 +46,7 @@ pub spec fn key_spelling(path: [Step], options: Options) -> [u8] {
 
 spec fn step_spelling(step: Step, is_first: Bool, options: Options) -> [u8] {
   claim result.size > 0
+  claim if options.for_headers { is_header_key(result) }
 
   if step is :index(index) and options.has_brackets() { return ['['] + decimal(index) + [']'] }
 
@@ -114,12 +122,27 @@ proof fn step_stands(path: [Step], count: Int, options: Options) {
   claim stands_at(
     key_spelling(path, options),
     key_spelling(path[..count], options).size,
-    step_spelling(path[count], count == 0, options),
+    step_spelling(path[count], key_spelling(path[..count], options).is_empty(), options),
     options,
   )
 
   spec before = path[..path.size - 1]
   if count < before.size { step_stands(before, count, options) }
+}
+
+pub proof fn written_key_is_mine(key: [u8], path: [Step], options: Options) {
+  require is_same_key(key, key_spelling(path, options), options)
+  claim is_mine(key, options)
+
+  root_comes_first(path, options)
+}
+
+proof fn root_comes_first(path: [Step], options: Options) {
+  decreases path.size
+  claim root_spelling(options).is_empty()
+    or stands_at(key_spelling(path, options), 0, root_spelling(options), options)
+
+  if path.size > 0 { root_comes_first(path[..path.size - 1], options) }
 }
 
 pub proof fn prefix_is_shorter(path: [Step], depth: Int, options: Options) {

@@ -24,8 +24,9 @@ proof fn entries_are_pairs(pairs: [Pair], options: Options) {
     if entries_of([pair], options).first() is some(entry) { entries.has(entry) }
   }
 
-  claim (entries.size == pairs.size)
-    == every pair in pairs { entries_of([pair], options).size == 1 }
+  claim (entries.size == my_pairs(pairs, options).size) == every pair in pairs {
+    if keys.is_mine(pair.0, options) { entries_of([pair], options).size == 1 }
+  }
 
   if pairs.last() is some(last) { entries_are_pairs(pairs[..pairs.size - 1], options) }
 }

@@ -28,6 +28,7 @@ proof fn pairs_read_back(pairs: [Pair], all: [Leaf], options: Options) {
   if pairs.size > 0 {
     last = pairs.size - 1
     pairs_read_back(pairs[..last], all[..last], options)
+    keys.written_key_is_mine(pairs[last].0, all[last].path, options)
   }
 }
 
