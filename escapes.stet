@@ -105,6 +105,8 @@ fn read_escape(word: [u8], at: Size) -> u8? {
 // Returns the same JSON in printable ASCII, or none if that takes more than `max_size` bytes. The
 // source mustn't have tabs or line breaks between its values, since only strings can hold escapes.
 pub fn printable_json(source: Str, max_size: Size) -> Text? {
+  claim if result is some(written) { is_printable(written) and written.size <= max_size }
+
   var text = ""
   for char in source.chars {
     if char is ' '..='~' { text.push(u8(Int(char))) } else { add_json_escape(edit text, char) }

@@ -6,10 +6,10 @@ pub module
 must only panic explicitly
 
 import json { Tree }
-import ./escapes
+import ./escapes { is_printable }
 import ./flattening { are_pairs_of, key_bytes_of, leaves_of }
 import ./groups { is_consistent }
-import ./keys
+import ./keys { is_header_key }
 import ./nesting { entries_of, is_acceptable, is_nesting }
 import ./options as settings
 import ./problems
@@ -43,6 +43,11 @@ pub fn flatten(document: Tree, options: Options = Options {}) -> List<Pair> {
 
   // There's one pair for each leaf, in order, with the key of that leaf's path.
   claim are_pairs_of(result, leaves_of(document, options), options)
+
+  // A key has only characters that a header's name keeps, whatever the document and the prefix.
+  claim if options.for_headers {
+    every pair in result { is_header_key(pair.0) }
+  }
 
   flattening.flatten(document, options)
 }
@@ -90,6 +95,10 @@ pub fn restore(pairs: [Pair], options: Options = Options {}) -> Tree fails Probl
 // of writing a value that couldn't be read back: one of 1 GiB, or deeper than `max_value_depth`.
 pub fn flatten_to_text(document: Tree, options: Options = Options {}) -> List<TextPair>
     fails BadValue {
+  claim if succeeds and options.for_headers {
+    every pair in result { is_header_key(pair.0) and is_printable(pair.1) }
+  }
+
   var pairs = List<TextPair>()
   for (key, value) in take flatten(document, options) {
     text = write_value(value, options) catch fault { fail BadValue { key, fault } }
@@ -119,6 +128,8 @@ pub fn restore_from_text(pairs: [TextPair], options: Options = Options {}) -> Tr
 }
 
 fn write_value(value: Tree, options: Options) -> Text fails ValueFault {
+  claim if succeeds and options.for_headers { is_printable(result) }
+
   if not value.is_within(json.max_size, options.max_value_depth) {
     fail if is_deeper(value, options.max_value_depth) { :too_deep } else { :unreadable }
   }

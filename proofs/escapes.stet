@@ -1,7 +1,10 @@
-// The spelling of a name or a prefix in a header, as the claims in escapes.stet use it, and the
-// proof that a name reads back.
+// What a header may hold, how a name or a prefix is spelled in one, and why a name reads back.
 
 part of escapes
+
+pub spec fn is_printable(text: [u8]) -> Bool {
+  every byte in text { 0x20 <= byte <= 0x7e }
+}
 
 // Whether a step may have this byte, as flattening writes it.
 pub spec fn is_step_byte(byte: u8) -> Bool { byte is 'a'..='z' | '0'..='9' | '-' | '_' | '%' }
