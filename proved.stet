@@ -21,6 +21,38 @@ pub fn round_trip(document: Tree, options: Options) -> Tree fails Problems {
   restored
 }
 
+// It also comes back from a store that changed its keys' case, if they're headers, and that has any
+// other pairs anywhere among them.
+pub fn round_trip_among_others(
+  document: Tree,
+  copies: [Pair],
+  store: [Pair],
+  options: Options,
+) -> ProofOnly<Bool> {
+  claim result
+
+  pairs = flatten(document, options)
+  found = restored(store, options)
+  spec is_stored =
+    are_copies(copies, pairs, options) and my_pairs(store, options) == my_pairs(copies, options)
+  proof if is_stored {
+    pairs_stand_for(document, copies, options)
+    others_are_skipped(copies, options)
+    others_are_skipped(store, options)
+    if found is some(tree) {
+      nesting_is_unique(tree, document, entries_of(store, options), 0)
+    }
+  }
+
+  proof_only(not is_stored or (found is some(tree) and is_same(tree, document)))
+}
+
+pub spec fn are_copies(copies: [Pair], pairs: [Pair], options: Options) -> Bool {
+  copies.size == pairs.size and every at, (key, value) in pairs {
+    keys.is_same_key(copies[at].0, key, options) and copies[at].1 == value
+  }
+}
+
 // A caller who asks first is told the size of the very keys that `flatten` then writes.
 pub proof fn key_bytes_is_exact(document: Tree, options: Options) {
   claim key_bytes(document, options)

@@ -4,13 +4,32 @@
 part of proved
 
 proof fn pairs_stand_for(document: Tree, pairs: [Pair], options: Options) {
-  require flattening.are_pairs_of(pairs, flattening.leaves_of(document, options), options)
+  require are_stored_leaves(pairs, flattening.leaves_of(document, options), options)
 
   spec entries = entries_of(pairs, options)
   claim nesting.is_acceptable(pairs, options) and is_nesting(document, entries, 0)
 
   pairs_read_back(pairs, flattening.leaves_of(document, options), options)
   if not pairs.is_empty() { leaves_nest(entries, document, [], options.max_depth) }
+}
+
+// Like `are_pairs_of`, but a header's key may be in any case.
+spec fn are_stored_leaves(pairs: [Pair], all: [Leaf], options: Options) -> Bool {
+  pairs.size == all.size and every at, leaf in all {
+    keys.is_same_key(pairs[at].0, keys.key_spelling(leaf.path, options), options)
+      and pairs[at].1 == leaf.value
+  }
+}
+
+proof fn others_are_skipped(pairs: [Pair], options: Options) {
+  decreases pairs.size
+  claim entries_of(pairs, options) == entries_of(my_pairs(pairs, options), options)
+
+  last = pairs.last() else return
+  before = pairs[..pairs.size - 1]
+  others_are_skipped(before, options)
+  prove my_pairs(pairs, options)
+    == my_pairs(before, options) + if keys.is_mine(last.0, options) { [last] } else { [] }
 }
 
 spec fn are_entries_of(entries: [Entry], all: [Leaf]) -> Bool {
@@ -20,7 +39,7 @@ spec fn are_entries_of(entries: [Entry], all: [Leaf]) -> Bool {
 }
 
 proof fn pairs_read_back(pairs: [Pair], all: [Leaf], options: Options) {
-  require flattening.are_pairs_of(pairs, all, options)
+  require are_stored_leaves(pairs, all, options)
   require every leaf in all { leaf.path.size <= options.max_depth }
   decreases pairs.size
   claim are_entries_of(entries_of(pairs, options), all)
