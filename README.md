@@ -34,9 +34,9 @@ demo/main.stet is a longer example, which `stet run demo/main.stet` runs.
 | Call | What it does |
 |-|-|
 | `flatten(document, options)` | Returns a list of `(key, value)`. A value is null, a Bool, a number, a text, `[]` or `{}`, except at the depth limit. |
-| `key_bytes(document, options)` | Returns the total size, in UTF-8 bytes, of the keys that `flatten` would write, without writing them. The count stops at 2^56. |
+| `key_bytes(document, options)` | Returns the total size, in UTF-8 bytes, of the keys that `flatten` would write, with their prefix and escapes, without writing them. The count stops at 2^56. |
 | `restore(pairs, options)` | Rebuilds the document from pairs in any order, or fails with `Problems`. An object's members come in the order in which the pairs first mention them. |
-| `flatten_to_text`, `restore_from_text` | The same, with each value as JSON text, for a store that holds only text. Writing fails with `BadValue` at the first value that couldn't be read back: one of 1 GiB, or deeper than `max_value_depth`. |
+| `flatten_to_text`, `restore_from_text` | The same, with each value as JSON text, for a store that holds only text. Writing fails with `BadValue` at the first value that couldn't be read back: one of 1 GiB as it's written, or deeper than `max_value_depth`. |
 
 The options can be left out. Restore with the same ones that you flattened with, such as `flatdoc.Options { separator: "__", index_style: :separated }`.
 
@@ -47,14 +47,53 @@ The options can be left out. Restore with the same ones that you flattened with,
 | `max_depth` | 100 | The most names and indexes in a key, from 1 to 10,000. What lies deeper stays together as one value. |
 | `max_missing_items` | 0 | How many list items that no key gives may be restored as null, in the whole document. Anything above 10,000,000 (about 320 MB) counts as 10,000,000. |
 | `max_value_depth` | 500 | The most lists and objects that may lie inside one another in a text value, from 1 to 10,000. `1` has depth 0, `[]` has 1 and `[{}]` has 2, whatever the key. `flatten` and `restore` ignore it. |
+| `prefix` | `""` | Any text. If it isn't empty, every key begins with it, and restoring skips the pairs that aren't under it. See [Sharing a store](#sharing-a-store). |
+| `for_headers` | `false` | Writes only what a message header can carry, and reads keys in any case. `separator` and `index_style` are then ignored. See [Message headers](#message-headers). |
 
 ## Keys
-A name that could be misread is escaped by putting it in double quotes, and doubling any quote inside it. That's a name that is empty, starts with a quote, or holds or runs into the separator. With `:brackets` it's also one that holds `[`, and with `:separated`, one made of digits. So `{"404":1}` has the key `"404"` there, and never comes back as a list.
+Without `for_headers`, a name that could be misread is escaped by putting it in double quotes, and doubling any quote inside it. That's a name that is empty, starts with a quote, or holds or runs into the separator. With `:brackets` it's also one that holds `[`, and with `:separated`, one made of digits. So `{"404":1}` has the key `"404"` there, and never comes back as a list.
 
-Other characters, including line breaks, are left alone. If your store or header allows only some characters, check or encode the keys for it.
+Other characters, including line breaks, are left alone. If your store allows only some characters, use `for_headers`, or check or encode the keys for it.
+
+## Sharing a store
+A `prefix` stands where a first name would, but is never quoted, and doesn't count towards `max_depth`. With `app`, keys look like `app.db.port` or `app[0]`, and a document such as `7` or `[]` is at `app`. `{}` still has no pairs.
+
+A key is yours if it's the prefix, alone or followed by the separator, or by `[` in the brackets style. So `apple.x` isn't. Restoring skips every other pair, and reports nothing about its key or value. If none is yours, the document is `{}`, which is also what a misspelled prefix gets you. Without a prefix or `for_headers`, every key is yours.
+
+**Two documents in one store mustn't have prefixes such as `app` and `app.db`,** since the first would take the second's keys.
+
+## Message headers
+```stet
+import json
+import local/flatdoc
+
+fn main() {
+  order = json.parse(`{"orderId":7,"items":[{"sku":"A1"}],"city":"Łódź"}`).tree()
+  options = flatdoc.Options { prefix: "X-Order", for_headers: true }
+
+  sent = flatdoc.flatten_to_text(order, options)
+  for (name, value) in sent { Console.print("{name}: {value}") }
+
+  // On the way, the names change case, and other headers join them.
+  var received = sent.map(((name, value)) => (name.upper_ascii(), copy value))
+  received.push(("Host", "shop"))
+  Console.print(flatdoc.restore_from_text(received, options).json())
+}
+```
+```
+x-order.order%49d: 7
+x-order.items.0.sku: "A1"
+x-order.city: "\u0141\u00f3d\u017a"
+{"orderId":7,"items":[{"sku":"A1"}],"city":"Łódź"}
+```
+- **Steps** are joined by `.`, an index is a bare number, and quotes aren't used.
+- **In a name,** `a` to `z`, digits, `-` and `_` stand for themselves. Every other UTF-8 byte, capitals included, is `%` and two lower-case hex digits. So is the first digit of a name made of digits. The empty name is `%` alone.
+- **The prefix** is `doc` if you give none, so that no member can pose as a header such as `host`. Its ASCII capitals are lowered, and then each byte other than `a` to `z`, a digit, `-`, `_` or `.` is escaped. Keys are matched against that spelling, so `App` and `app` are the same prefix.
+- **Restoring** reads each ASCII capital in a key as its small letter, so keys that differ only in case are one place. A needless escape in a step is accepted, and a step with any escape is a name. A key of yours is bad if a step has any other character (`:bad_character`), a `%` without two hex digits (`:bad_escape`), or escapes that don't make UTF-8 (`:not_utf8`).
+- **A text value** is written with only U+0020 to U+007E, and JSON escapes for the rest. Values are read as usual, and `flatten` and `restore` leave them alone.
 
 ## Problems
-`restore` reports problems together, sorted, so the pairs' order makes no difference. `"{problems}"` is a message that covers them all. It spells each key as a JSON string, and escapes whatever could break a line or control a terminal.
+`restore` reports problems together, sorted, so the pairs' order makes no difference. `"{problems}"` is a message that covers them all. It spells each key as a JSON string, and escapes whatever could break a line or control a terminal. A report has each key whole, as it was given, and each place as `flatten` would spell it, with the prefix.
 
 | Field | What it lists |
 |-|-|
@@ -68,12 +107,14 @@ Other characters, including line breaks, are left alone. If your store or header
 - **JavaScript and Wasm have a smaller stack.** With the default options, no text pairs make `restore_from_text` run out of it. It can run out if you raise `max_depth` or `max_value_depth`, or build a very deep value yourself: a key or a value of 1,000 levels fits, but one of 2,000 to 3,000 panics.
 
 ## What's proved and what's tested
-Proved of `flatten`, `key_bytes` and `restore`, for all documents, pairs and options. The claims are in flatdoc.stet, proved.stet and keys.stet, and the words that they use are defined in proofs/.
+Proved of `flatten`, `key_bytes` and `restore`, for all documents, pairs and options. The claims are in flatdoc.stet, proved.stet, keys.stet and escapes.stet, and the words that they use are defined in proofs/.
 - **A flattened document comes back,** with the same values, items and members, in the same order. That `==` says so too is only tested, since it also compares a hash table that's private to the json package.
+- **It comes back from among any pairs that aren't yours,** and with `for_headers`, however the ASCII case of its keys was changed.
+- **With `for_headers`, every key is one or more of `a` to `z`, digits, `-`, `_`, `.` and `%`.** This is proved of `flatten_to_text` too, and so is that its values are then printable ASCII.
 - **No name is misread.** `flatten` writes one pair for each leaf, in order, and each key reads back as its leaf's path.
 - **`key_bytes` is exactly the total size of the keys that `flatten` writes,** or 2^56 if that's less. Its time and memory aren't proved, and were only measured.
-- **Pairs are accepted exactly when** every key can be read, no two contradict each other, and all lists together lack no more items than `max_missing_items` and 10,000,000 allow. Each value is then at its key's path, and the document has nothing else but the containers on the way and those nulls.
-- **Any two keys that contradict each other are named in one report,** if both can be read. If no keys do, no contradiction is reported, and a refusal always has some problem in it.
+- **Pairs are accepted exactly when** every key of yours can be read, no two of them contradict each other, and all lists together lack no more items than `max_missing_items` and 10,000,000 allow. Each of their values is then at its key's path, and the document has nothing else but the containers on the way and those nulls.
+- **Any two keys that contradict each other are named in one report,** if both are yours and can be read. If no keys do, no contradiction is reported, and a refusal always has some problem in it.
 - **Reordering or repeating pairs** changes neither whether they're accepted nor the document, apart from the order of members.
 - **An index is read only as the number that's written,** so a huge one is never taken for a smaller one.
 - **A huge index takes no space.** The one function that lays out a list leaves no room for a missing item unless the pairs are accepted. The memory that a call uses isn't proved, and was only measured.
@@ -83,9 +124,9 @@ Proved of `flatten`, `key_bytes` and `restore`, for all documents, pairs and opt
 Checked at run time: the stack. Five functions recurse once for each level, up to `max_depth` or `max_value_depth`, and these are the 5 guards that `stet add` mentions. Reading or writing a text value recurses up to `max_value_depth` too. Comparing two values at one key recurses as deep as they go, and so does copying one in JavaScript or Wasm. In a native program, two values that you built yourself can be compared at 200,000 levels, but panic at 400,000.
 
 Only tested:
-- How names that `flatten` wouldn't write are read or refused, such as those with needless quotes or a quote that's never closed.
+- How names that `flatten` wouldn't write are read or refused, such as those with needless quotes or escapes, a quote that's never closed, or a broken escape.
 - The rest of a report: each place, role, count and fault, that each contradiction has only keys at or below its place, that the report is the same in any order of pairs, and the wording, escaping and size of the message. Most of this is compared with a model in tests/model.tests.
-- All that `flatten_to_text` and `restore_from_text` add: the JSON that they write and read, which values are too deep, that they pass on the pairs and options unchanged, and so the round trip through text.
+- All else that `flatten_to_text` and `restore_from_text` add: the JSON that they write and read, which values are too deep or too large, that they pass on your pairs and options unchanged and skip the others' values, and so the round trip through text.
 - That the stack has room for 10,000 levels in a native program, and for all that the default options allow in JavaScript and Wasm, under Node.
 
-A million pairs take about 0.1 s to flatten, and 0.3 to 0.6 s to restore. Pairs with a gap or a problem take up to three passes in place of one. `key_bytes` takes about 0.05 s for a million pairs, and under 0.02 s and 15 MB for the 400 KB document above. As `flatten` does, it searches each name for the separator, which is slower if you choose a very long one and names match part of it.
+A million pairs take about 0.1 s to flatten, and 0.3 to 0.6 s to restore. Pairs with a gap or a problem take up to three passes in place of one. `key_bytes` takes about 0.05 s for a million pairs, and under 0.02 s and 15 MB for the 400 KB document above, or for as long a prefix. As `flatten` does, it searches each name for the separator, which is slower if you choose a very long one and names match part of it.
