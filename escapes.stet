@@ -77,7 +77,6 @@ pub fn read_name(word: [u8]) -> Text fails KeyFault {
   var name = List<u8>(), at: Size = 0
   while at < word.size {
     decreases word.size - at
-    invariant name.size <= at <= word.size
     invariant if unescaped(word) is some(all) {
       unescaped(word[at..]) is some(rest) and all == name + rest
     }

@@ -37,8 +37,13 @@ pub fn round_trip_among_others(
     are_copies(copies, pairs, options) and my_pairs(store, options) == my_pairs(copies, options)
   proof if is_stored {
     pairs_stand_for(document, copies, options)
-    others_are_skipped(copies, options)
-    others_are_skipped(store, options)
+
+    // The store has the same entries as the copies, since only my pairs give any.
+    prove entries_of(store, options) == entries_of(copies, options) by {
+      others_are_skipped(copies, options)
+      others_are_skipped(store, options)
+    }
+
     if found is some(tree) {
       nesting_is_unique(tree, document, entries_of(store, options), 0)
     }

@@ -70,26 +70,11 @@ proof fn name_reads_back(name: [u8]) {
   claim unescaped(name_spelling(name)) == name
 
   bytes_read_back(name[1..])
-  byte_reads_back(name[0], escaped(name[1..]))
 }
 
 // No name is spelled as an index is.
 pub proof fn name_is_not_digits(name: [u8]) {
   claim any byte in name_spelling(name) { not ('0' <= byte <= '9') }
-
-  if name.size > 0 { digits_are_unchanged(name[1..]) }
-  prove name_spelling(name)[0] == '%' or name_spelling(name) == [name[0]] + escaped(name[1..])
-}
-
-proof fn digits_are_unchanged(bytes: [u8]) {
-  decreases bytes.size
-  claim if every byte in escaped(bytes) { '0' <= byte <= '9' } { escaped(bytes) == bytes }
-
-  last = bytes.last() else return
-  before = bytes[..bytes.size - 1]
-  digits_are_unchanged(before)
-  prove escaped(bytes) == escaped(before) + byte_spelling(last)
-  prove escaped(bytes)[escaped(before).size] == byte_spelling(last)[0]
 }
 
 proof fn bytes_read_back(bytes: [u8]) {
@@ -100,15 +85,4 @@ proof fn bytes_read_back(bytes: [u8]) {
   bytes_read_back(bytes[1..])
   flat_map_join([first], bytes[1..], byte => byte_spelling(byte))
   prove escaped(bytes) == byte_spelling(first) + escaped(bytes[1..])
-  byte_reads_back(first, escaped(bytes[1..]))
-}
-
-proof fn byte_reads_back(byte: u8, rest: [u8]) {
-  claim if unescaped(rest) is some(bytes) {
-    unescaped(escape_of(byte) + rest) == [byte] + bytes
-      and unescaped(byte_spelling(byte) + rest) == [byte] + bytes
-  }
-
-  prove (escape_of(byte) + rest)[3..] == rest
-  prove ([byte] + rest)[1..] == rest
 }
