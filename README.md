@@ -58,7 +58,7 @@ Other characters, including line breaks, are left alone. If your store allows on
 ## Sharing a store
 A `prefix` stands where a first name would, but is never quoted, and doesn't count towards `max_depth`. With `app`, keys look like `app.db.port` or `app[0]`, and a document such as `7` or `[]` is at `app`. `{}` still has no pairs.
 
-A key is yours if it's the prefix, alone or followed by the separator, or by `[` in the brackets style. So `apple.x` isn't. Restoring skips every other pair, and reports nothing about its key or value. If none is yours, the document is `{}`, which is also what a misspelled prefix gets you. Without a prefix or `for_headers`, every key is yours.
+A key is yours if it's the prefix, alone or followed by the separator, or by `[` in the brackets style. So `apple.x` isn't. Restoring skips every other pair, and reports nothing about its key or value. If none is yours, the document is `{}`, which is also what a misspelled prefix gets you. With neither a prefix nor `for_headers`, every key is yours.
 
 **Two documents in one store mustn't have prefixes such as `app` and `app.db`,** since the first would take the second's keys.
 
@@ -124,6 +124,7 @@ Proved of `flatten`, `key_bytes` and `restore`, for all documents, pairs and opt
 Checked at run time: the stack. Five functions recurse once for each level, up to `max_depth` or `max_value_depth`, and these are the 5 guards that `stet add` mentions. Reading or writing a text value recurses up to `max_value_depth` too. Comparing two values at one key recurses as deep as they go, and so does copying one in JavaScript or Wasm. In a native program, two values that you built yourself can be compared at 200,000 levels, but panic at 400,000.
 
 Only tested:
+- Which separator and index style are in effect: yours, or those that `for_headers` sets. The code and the claims ask the same two functions.
 - How names that `flatten` wouldn't write are read or refused, such as those with needless quotes or escapes, a quote that's never closed, or a broken escape.
 - The rest of a report: each place, role, count and fault, that each contradiction has only keys at or below its place, that the report is the same in any order of pairs, and the wording, escaping and size of the message. Most of this is compared with a model in tests/model.tests.
 - All else that `flatten_to_text` and `restore_from_text` add: the JSON that they write and read, which values are too deep or too large, that they pass on your pairs and options unchanged and skip the others' values, and so the round trip through text.
