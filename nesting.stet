@@ -62,7 +62,8 @@ fn read_entries(
     if not keys.is_under(key, root, options) { continue }
 
     path = keys.read_key(key, options, root.size) catch fault {
-      bad_keys.push(BadKey { key, fault })
+      needs_percent = options.for_headers and fault is :empty_name
+      bad_keys.push(BadKey { key, fault, needs_percent })
       continue
     }
 

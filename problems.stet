@@ -13,7 +13,12 @@ pub data Problems {
   gaps: List<Gap> = [],
 }
 
-pub data BadKey { key: Text, fault: KeyFault }
+pub data BadKey {
+  key: Text,
+  fault: KeyFault,
+  // True only for an `:empty_name` in a header, which is mended with `%` and not with quotes.
+  needs_percent: Bool = false,
+}
 
 pub data BadValue { key: Text, fault: ValueFault = :unreadable }
 
@@ -69,7 +74,13 @@ Problems is Shown {
 }
 
 BadKey is Shown {
-  fn text(self) -> Text { "the key {shown(@key)} {@fault.description}" }
+  fn text(self) -> Text {
+    if @needs_percent {
+      return "the key {shown(@key)} has an empty name, which has to be written %"
+    }
+
+    "the key {shown(@key)} {@fault.description}"
+  }
 }
 
 BadValue is Shown {

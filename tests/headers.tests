@@ -103,9 +103,10 @@ test "keys that differ in case or by a needless escape are one place" {
   }
 }
 
-fn expect_bad_keys(keys: [Str], fault: KeyFault) {
+fn expect_bad_keys(keys: [Str], fault: KeyFault, needs_percent: Bool = false) {
   for key in keys {
-    expect problems_of([(key, "1")]) == Problems { bad_keys: [BadKey { key, fault }] }
+    expect problems_of([(key, "1")])
+      == Problems { bad_keys: [BadKey { key, fault, needs_percent }] }
   }
 }
 
@@ -116,7 +117,7 @@ test "a misspelled key of mine is refused, with its fault" {
     :bad_escape,
   )
   expect_bad_keys(["doc.%ff", "doc.%c0%80", "doc.%ed%a0%bd", "doc.%c3.%a9"], :not_utf8)
-  expect_bad_keys(["doc..a", "DOC."], :empty_name)
+  expect_bad_keys(["doc..a", "DOC."], :empty_name, needs_percent: true)
   expect_bad_keys(["doc.a.01"], :bad_index)
   expect_bad_keys(["doc.99999999999999999999"], :huge_index)
   expect_bad_keys(["doc" + ".a".repeat(101)], :too_deep)
@@ -128,6 +129,13 @@ test "a message says what's wrong with a header's key" {
     == `the key "doc.%FF" has escapes that don't make UTF-8; `
       + `the key "doc.a%" has a % without two hex digits after it; `
       + `the key "doc.a[0]" has a character that has to be escaped in a header`
+}
+
+test "the message for an empty name says how it's written, with headers or without" {
+  pairs: List<TextPair> = [("doc..a", "1")]
+  expect "{problems_of(pairs)}" == `the key "doc..a" has an empty name, which has to be written %`
+  expect "{problems_of(pairs, Options { prefix: each("", "doc") })}"
+    == `the key "doc..a" has an empty name that isn't in quotes`
 }
 
 test "a huge index in a header is refused as a gap" {
