@@ -109,7 +109,7 @@ pub fn flatten_to_text(document: Tree, options: Options = Options {}) -> List<Te
 }
 
 // Like `restore`, but reads each value as JSON, and refuses one that's deeper than
-// `max_value_depth`.
+// `max_value_depth`. With `bare_text`, a value that isn't JSON is a text, just as it's given.
 pub fn restore_from_text(pairs: [TextPair], options: Options = Options {}) -> Tree fails Problems {
   root = keys.write_root(options)
   var parsed = List<Pair>(), bad_values = List<BadValue>()
@@ -154,6 +154,11 @@ fn read_value(text: Str, options: Options) -> Tree fails ValueFault {
   // The parser has to apply the limit, since making a Tree takes stack for each level.
   limits = json.Options { max_depth: options.max_value_depth }
   value = json.parse_with(text, limits).tree() catch error {
+    // The parser's own limit on size leaves out a byte-order mark, which a bare text keeps.
+    if options.bare_text and error.cause is :not_json and text.size <= json.max_size {
+      return :text(text)
+    }
+
     fail if error.cause is :too_deep { :too_deep } else { :unreadable }
   }
 

@@ -34,6 +34,8 @@ pub data Options {
   // Writes only what a message header can carry, and reads keys in any case. `separator` and
   // `index_style` are then ignored, and an empty prefix counts as "doc".
   for_headers: Bool = false,
+  // Reads a text value that isn't JSON as a text.
+  bare_text: Bool = false,
 }
 
 // The separator that keys really have.

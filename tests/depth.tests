@@ -173,6 +173,22 @@ test "a damaged value of any depth and shape is refused with the default options
   }
 }
 
+test "with bare_text, a damaged value of any depth and shape is a text, but JSON never is" {
+  shape = each(Shape.all)
+  levels = each(1, 499, 500, 501, 3000, 10_000, 30_000)
+  options = Options { bare_text: true }
+  for damage in ["", "x", "[", "]", "\"", "[1}", "01", `"\q"`, `{"a":1,"a":2},`] {
+    value = shape.around("[0,{damage}]", levels - 1)
+    expect restore_from_text([("", value)], options) == :text(value)
+  }
+
+  for refused in [`"\ud83d"`, `{"a":1,"a":2}`] {
+    value = shape.around("[0,{refused}]", levels - 1)
+    refusal = problems_of([("", value)])
+    expect restore_from_text([("", value)], options) fails refusal
+  }
+}
+
 test "a key of any depth is refused with the default options" {
   key = "a" + each("[0]", "[1]", ".a").repeat(each(100, 3000, 100_000))
   expect problems_of([(key, "1")]).bad_keys.map(bad => bad.fault) == [:too_deep]

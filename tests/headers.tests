@@ -133,8 +133,10 @@ test "a message says what's wrong with a header's key" {
 
 test "the message for an empty name says how it's written, with headers or without" {
   pairs: List<TextPair> = [("doc..a", "1")]
-  expect "{problems_of(pairs)}" == `the key "doc..a" has an empty name, which has to be written %`
-  expect "{problems_of(pairs, Options { prefix: each("", "doc") })}"
+  bare_text = each(false, true)
+  expect "{problems_of(pairs, Options { ..headers, bare_text })}"
+    == `the key "doc..a" has an empty name, which has to be written %`
+  expect "{problems_of(pairs, Options { prefix: each("", "doc"), bare_text })}"
     == `the key "doc..a" has an empty name that isn't in quotes`
 }
 
