@@ -93,6 +93,7 @@ pub fn restore(pairs: [Pair], options: Options = Options {}) -> Tree fails Probl
 
 // Like `flatten`, but writes each value as JSON, so that `1` and `"1"` stay apart. It fails instead
 // of writing a value that couldn't be read back: one of 1 GiB, or deeper than `max_value_depth`.
+// With `bare_text`, a text goes without its quotes wherever it safely can.
 pub fn flatten_to_text(document: Tree, options: Options = Options {}) -> List<TextPair>
     fails BadValue {
   claim if succeeds and options.for_headers {
@@ -130,6 +131,8 @@ pub fn restore_from_text(pairs: [TextPair], options: Options = Options {}) -> Tr
 fn write_value(value: Tree, options: Options) -> Text fails ValueFault {
   claim if succeeds and options.for_headers { is_printable(result) }
 
+  if options.bare_text and value is :text(text) and can_go_bare(text, options) { return text }
+
   if not value.is_within(json.max_size, options.max_value_depth) {
     fail if is_deeper(value, options.max_value_depth) { :too_deep } else { :unreadable }
   }
@@ -137,6 +140,15 @@ fn write_value(value: Tree, options: Options) -> Text fails ValueFault {
   if not options.for_headers { return value.json() }
 
   escapes.printable_json(value.json(), json.max_size) else fail :unreadable
+}
+
+// A text that's JSON itself has to keep its quotes. Without them, it would come back as some other
+// value, or be refused.
+fn can_go_bare(text: Str, options: Options) -> Bool {
+  if options.for_headers and not text.bytes.all(byte => byte is ' '..='~') { return false }
+
+  _ = parse_value(text, options) catch error { return is_bare(text, error) }
+  false
 }
 
 // This stops after `levels`, so a deeper value takes no more stack.
@@ -151,14 +163,8 @@ fn is_deeper(value: Tree, levels: Size) -> Bool {
 }
 
 fn read_value(text: Str, options: Options) -> Tree fails ValueFault {
-  // The parser has to apply the limit, since making a Tree takes stack for each level.
-  limits = json.Options { max_depth: options.max_value_depth }
-  value = json.parse_with(text, limits).tree() catch error {
-    // The parser's own limit on size leaves out a byte-order mark, which a bare text keeps.
-    if options.bare_text and error.cause is :not_json and text.size <= json.max_size {
-      return :text(text)
-    }
-
+  value = parse_value(text, options).tree() catch error {
+    if options.bare_text and is_bare(text, error) { return :text(text) }
     fail if error.cause is :too_deep { :too_deep } else { :unreadable }
   }
 
@@ -167,4 +173,15 @@ fn read_value(text: Str, options: Options) -> Tree fails ValueFault {
   if json.has_lone_surrogate(text) { fail :unreadable }
 
   value
+}
+
+fn parse_value(text: Str, options: Options) -> json.Doc fails json.Error {
+  // The parser has to apply the limit, since making a Tree takes stack for each level.
+  json.parse_with(text, json.Options { max_depth: options.max_value_depth })
+}
+
+// Whether a value that the parser refused can stand for its own characters. The parser's limit on
+// size leaves out a byte-order mark, which a bare text keeps.
+fn is_bare(text: Str, error: json.Error) -> Bool {
+  error.cause is :not_json and text.size <= json.max_size
 }

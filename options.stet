@@ -34,7 +34,8 @@ pub data Options {
   // Writes only what a message header can carry, and reads keys in any case. `separator` and
   // `index_style` are then ignored, and an empty prefix counts as "doc".
   for_headers: Bool = false,
-  // Reads a text value that isn't JSON as a text.
+  // Writes a text without its quotes, unless it would be taken for JSON or a header couldn't carry
+  // it, and reads a value that isn't JSON as a text. Only the two calls that use text look at this.
   bare_text: Bool = false,
 }
 
