@@ -128,7 +128,7 @@ pub fn restore_from_text(pairs: [TextPair], options: Options = Options {}) -> Tr
   nesting.restore(parsed, options, bad_values)
 }
 
-fn write_value(value: Tree, options: Options) -> Text fails ValueFault {
+internal fn write_value(value: Tree, options: Options) -> Text fails ValueFault {
   claim if succeeds and options.for_headers { is_printable(result) }
 
   if options.bare_text and value is :text(text) and can_go_bare(text, options) { return text }
@@ -162,7 +162,7 @@ fn is_deeper(value: Tree, levels: Size) -> Bool {
   levels == 0 or inner.any(child => is_deeper(child, levels - 1))
 }
 
-fn read_value(text: Str, options: Options) -> Tree fails ValueFault {
+internal fn read_value(text: Str, options: Options) -> Tree fails ValueFault {
   value = parse_value(text, options).tree() catch error {
     if options.bare_text and is_bare(text, error) { return :text(text) }
     fail if error.cause is :too_deep { :too_deep } else { :unreadable }

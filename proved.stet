@@ -140,6 +140,38 @@ fn restored(pairs: [Pair], options: Options) -> Tree? {
   restore(pairs, options) catch _ { none }
 }
 
+// Turning `bare_text` on doesn't change a value that could be read without it.
+pub fn bare_text_reads_as_before(text: Str, options: Options) -> ProofOnly<Bool> {
+  claim result
+
+  before = value_of(text, Options { ..options, bare_text: false })
+  after = value_of(text, Options { ..options, bare_text: true })
+  proof_only(before is none or identical(before, after))
+}
+
+// Wherever `bare_text` changes how a value is written, it's a text, which is written as its own
+// characters and comes back.
+pub fn bare_text_comes_back(value: Tree, options: Options) -> Bool {
+  claim result
+
+  bare = Options { ..options, bare_text: true }
+  written = text_of(value, bare)
+  if written == text_of(value, Options { ..options, bare_text: false }) { return true }
+
+  value is :text(text)
+    and written == text
+    and value_of(text, bare) is some(:text(found))
+    and found == text
+}
+
+fn text_of(value: Tree, options: Options) -> Text? {
+  flatdoc.write_value(value, options) catch _ { none }
+}
+
+fn value_of(text: Str, options: Options) -> Tree? {
+  flatdoc.read_value(text, options) catch _ { none }
+}
+
 pub spec fn have_same_items<T: Exact>(xs: [T], ys: [T]) -> Bool {
   (every x in xs { ys.has(x) }) and every y in ys { xs.has(y) }
 }
