@@ -36,7 +36,7 @@ demo/main.stet is a longer example, which `stet run demo/main.stet` runs.
 | `flatten(document, options)` | Returns a list of `(key, value)`. A value is null, a Bool, a number, a text, `[]` or `{}`, except at the depth limit. |
 | `key_bytes(document, options)` | Returns the total size, in UTF-8 bytes, of the keys that `flatten` would write, with their prefix and escapes, without writing them. The count stops at 2^56. |
 | `restore(pairs, options)` | Rebuilds the document from pairs in any order, or fails with `Problems`. An object's members come in the order in which the pairs first mention them. |
-| `flatten_to_text`, `restore_from_text` | The same, with each value as JSON text, for a store that holds only text. Writing fails with `BadValue` at the first value that couldn't be read back: one of 1 GiB as it's written, or deeper than `max_value_depth`. |
+| `flatten_to_text`, `restore_from_text` | The same, with each value as JSON text, for a store that holds only text. With `bare_text`, most texts go without their quotes. Writing fails with `BadValue` at the first value that couldn't be read back: one of 1 GiB as it's written, or deeper than `max_value_depth`. |
 
 The options can be left out. Restore with the same ones that you flattened with, such as `flatdoc.Options { separator: "__", index_style: :separated }`.
 
@@ -49,6 +49,7 @@ The options can be left out. Restore with the same ones that you flattened with,
 | `max_value_depth` | 500 | The most lists and objects that may lie inside one another in a text value, from 1 to 10,000. `1` has depth 0, `[]` has 1 and `[{}]` has 2, whatever the key. `flatten` and `restore` ignore it. |
 | `prefix` | `""` | Any text. If it isn't empty, every key begins with it, and restoring skips the pairs that aren't under it. See [Sharing a store](#sharing-a-store). |
 | `for_headers` | `false` | Writes only what a message header can carry, and reads keys in any case. `separator` and `index_style` are then ignored. See [Message headers](#message-headers). |
+| `bare_text` | `false` | Writes a text without its quotes where that's safe, and reads a value that isn't JSON as a text. It changes no key, and only the two calls that use text look at it. See [Texts without quotes](#texts-without-quotes). |
 
 ## Keys
 Without `for_headers`, a name that could be misread is escaped by putting it in double quotes, and doubling any quote inside it. That's a name that is empty, starts with a quote, or holds or runs into the separator. With `:brackets` it's also one that holds `[`, and with `:separated`, one made of digits. So `{"404":1}` has the key `"404"` there, and never comes back as a list.
@@ -92,6 +93,39 @@ x-order.city: "\u0141\u00f3d\u017a"
 - **Restoring** reads each ASCII capital in a key as its small letter, so keys that differ only in case are one place. A needless escape in a step is accepted, and a step with any escape is a name. A key of yours is bad if a step has any other character (`:bad_character`), a `%` without two hex digits (`:bad_escape`), or escapes that don't make UTF-8 (`:not_utf8`).
 - **A text value** is written with only U+0020 to U+007E, and JSON escapes for the rest. Values are read as usual, and `flatten` and `restore` leave them alone.
 
+## Texts without quotes
+With `bare_text`, people can write settings by hand:
+```stet
+import json
+import local/flatdoc
+
+fn main() {
+  settings: List<flatdoc.TextPair> = [
+    ("db.host", "localhost"),
+    ("db.port", "5432"),
+    ("db.password", `"1234"`),
+    ("dir", `C:\temp`),
+    ("debug", "true"),
+    ("note", ""),
+  ]
+
+  document: json.Tree = flatdoc.restore_from_text(settings, flatdoc.Options { bare_text: true })
+  Console.print(document.json())
+}
+```
+```
+{"db":{"host":"localhost","port":5432,"password":"1234"},"dir":"C:\\temp","debug":true,"note":""}
+```
+**A slip such as `ture` or `[1,2` is then taken for a text, and isn't reported.** So check the types of the settings that you read.
+
+- **Restoring** reads JSON as usual, even with spaces around it, and still refuses JSON that's too deep, repeats a name or has half a surrogate pair. Any other value is a text, with nothing trimmed or unescaped.
+- **Flattening** writes a text as its own characters, line breaks included, and the empty text as an empty value. Other values are still JSON, with any texts inside them.
+- **A text that's JSON itself keeps its quotes,** as `1234`, `true` and `"x"` do, since it wouldn't come back otherwise.
+- **With `for_headers`, so does a text that isn't all printable ASCII.** `paid in full` is bare, but `Łódź` is still `"\u0141\u00f3d\u017a"`.
+- **The limit of 1 GiB** applies to the value as it's written, in both directions.
+
+**HTTP trims the spaces at each end of a header's value,** and some stores drop an empty value. A bare text has no quotes to protect it from that, so leave `bare_text` off if such texts have to survive the trip.
+
 ## Problems
 `restore` reports problems together, sorted, so the pairs' order makes no difference. `"{problems}"` is a message that covers them all. It spells each key as a JSON string, and escapes whatever could break a line or control a terminal. A report has each key whole, as it was given, and each place as `flatten` would spell it, with the prefix.
 
@@ -99,8 +133,8 @@ x-order.city: "\u0141\u00f3d\u017a"
 |-|-|
 | `contradictions` | Each place that keys take to be both a value and a container, both a list and an object, or two different values. It has every key at or below the place, in `as_value`, `as_list` and `as_object`. |
 | `gaps` | Each list whose indexes skip items, if more are missing than `max_missing_items` allows. This is how `a[4000000000]` is refused, with no space set aside. Gaps inside such a list aren't listed again, and `missing_inside` counts their items. |
-| `bad_keys` | Each key that can't be read, with its fault: a misspelling, too many levels, or an index above 2^56. |
-| `bad_values` | Each value given to `restore_from_text` that's refused, with its fault. That's `:too_deep` if it's deeper than `max_value_depth`. It's `:unreadable` if it isn't JSON, repeats a name in an object, or has half a surrogate pair, such as `"\ud83d"`, which no text can hold. |
+| `bad_keys` | Each key that can't be read, with its fault: a misspelling, too many levels, or an index above 2^56. For an `:empty_name` with `for_headers`, `needs_percent` is set, and the message says to write `%`. |
+| `bad_values` | Each value given to `restore_from_text` that's refused, with its fault. That's `:too_deep` if it's deeper than `max_value_depth`. It's `:unreadable` if it isn't JSON and `bare_text` is off, or if it reaches 1 GiB, or is JSON that repeats a name in an object or has half a surrogate pair, such as `"\ud83d"`, which no text can hold. |
 
 ## Input that you don't trust
 - **`flatten` has no limit on its output.** Each key repeats the names above it, so a long name over many values takes far more room flat: one document of 400 KB has 20 GB of keys. So before `flatten` or `flatten_to_text`, call `key_bytes` with the same options, and turn the document away if that's more than you have room for. The check's time and memory follow the size of the document, and not that of the keys.
@@ -121,6 +155,10 @@ Proved of `flatten`, `key_bytes` and `restore`, for all documents, pairs and opt
 - **The places in a report's gaps** are together no longer than the keys, as `flatten` would spell them.
 - **All three calls end, and don't panic unless the stack or memory runs out.** No index, slice or sum in the package can fail.
 
+Proved of `bare_text`, for the functions that write and read one value. That the two calls that use text pass each value through those is only tested.
+- **A value that can be read without `bare_text` is read the same with it.**
+- **Wherever `bare_text` changes how a value is written,** that value is a text, is written as its own characters, and is read back as the same text.
+
 Checked at run time: the stack. Five functions recurse once for each level, up to `max_depth` or `max_value_depth`, and these are the 5 guards that `stet add` mentions. Reading or writing a text value recurses up to `max_value_depth` too. Comparing two values at one key recurses as deep as they go, and so does copying one in JavaScript or Wasm. In a native program, two values that you built yourself can be compared at 200,000 levels, but panic at 400,000.
 
 Only tested:
@@ -128,6 +166,7 @@ Only tested:
 - How names that `flatten` wouldn't write are read or refused, such as those with needless quotes or escapes, a quote that's never closed, or a broken escape.
 - The rest of a report: each place, role, count and fault, that each contradiction has only keys at or below its place, that the report is the same in any order of pairs, and the wording, escaping and size of the message. Most of this is compared with a model in tests/model.tests.
 - All else that `flatten_to_text` and `restore_from_text` add: the JSON that they write and read, which values are too deep or too large, that they pass on your pairs and options unchanged and skip the others' values, and so the round trip through text.
+- Which texts go bare, and which values are read as bare texts. Both are compared with a plain reading of JSON's grammar, in tests/bare_model.tests.
 - That the stack has room for 10,000 levels in a native program, and for all that the default options allow in JavaScript and Wasm, under Node.
 
 A million pairs take about 0.1 s to flatten, and 0.3 to 0.6 s to restore. Pairs with a gap or a problem take up to three passes in place of one. `key_bytes` takes about 0.05 s for a million pairs, and under 0.02 s and 15 MB for the 400 KB document above, or for as long a prefix. As `flatten` does, it searches each name for the separator, which is slower if you choose a very long one and names match part of it.
