@@ -138,6 +138,7 @@ fn main() {
 
 ## Input that you don't trust
 - **`flatten` has no limit on its output.** Each key repeats the names above it, so a long name over many values takes far more room flat: one document of 400 KB has 20 GB of keys. So before `flatten` or `flatten_to_text`, call `key_bytes` with the same options, and turn the document away if that's more than you have room for. The check's time and memory follow the size of the document, and not that of the keys.
+- **With `bare_text`, writing parses each text** to see if it's JSON. For one that looks like a long list, that takes about ten times its size in memory, as reading it does.
 - **JavaScript and Wasm have a smaller stack.** With the default options, no text pairs make `restore_from_text` run out of it. It can run out if you raise `max_depth` or `max_value_depth`, or build a very deep value yourself: a key or a value of 1,000 levels fits, but one of 2,000 to 3,000 panics.
 
 ## What's proved and what's tested
