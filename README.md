@@ -142,23 +142,26 @@ fn main() {
 - **JavaScript and Wasm have a smaller stack.** With the default options, no text pairs make `restore_from_text` run out of it. It can run out if you raise `max_depth` or `max_value_depth`, or build a very deep value yourself: a key or a value of 1,000 levels fits, but one of 2,000 to 3,000 panics.
 
 ## What's proved and what's tested
+**The round trip is proved for `flatten` and `restore`. Through `flatten_to_text` and `restore_from_text` it's only tested,** with or without `bare_text`.
+
 Proved of `flatten`, `key_bytes` and `restore`, for all documents, pairs and options. The claims are in flatdoc.stet, proved.stet, keys.stet and escapes.stet, and the words that they use are defined in proofs/.
 - **A flattened document comes back,** with the same values, items and members, in the same order. That `==` says so too is only tested, since it also compares a hash table that's private to the json package.
 - **It comes back from among any pairs that aren't yours,** and with `for_headers`, however the ASCII case of its keys was changed.
 - **With `for_headers`, every key is one or more of `a` to `z`, digits, `-`, `_`, `.` and `%`.** This is proved of `flatten_to_text` too, and so is that its values are then printable ASCII.
-- **No name is misread.** `flatten` writes one pair for each leaf, in order, and each key reads back as its leaf's path.
+- **No name is misread.** `flatten` writes one pair for each value that it doesn't take apart, in order, and each key reads back as the path to its value.
 - **`key_bytes` is exactly the total size of the keys that `flatten` writes,** or 2^56 if that's less. Its time and memory aren't proved, and were only measured.
 - **Pairs are accepted exactly when** every key of yours can be read, no two of them contradict each other, and all lists together lack no more items than `max_missing_items` and 10,000,000 allow. Each of their values is then at its key's path, and the document has nothing else but the containers on the way and those nulls.
 - **Any two keys that contradict each other are named in one report,** if both are yours and can be read. If no keys do, no contradiction is reported, and a refusal always has some problem in it.
 - **Reordering or repeating pairs** changes neither whether they're accepted nor the document, apart from the order of members.
 - **An index is read only as the number that's written,** so a huge one is never taken for a smaller one.
 - **A huge index takes no space.** The one function that lays out a list leaves no room for a missing item unless the pairs are accepted. The memory that a call uses isn't proved, and was only measured.
-- **The places in a report's gaps** are together no longer than the keys, as `flatten` would spell them.
+- **A report of gaps stays in proportion to your keys.** The places that it names are together no longer than those keys, as `flatten` would spell them.
 - **All three calls end, and don't panic unless the stack or memory runs out.** No index, slice or sum in the package can fail.
 
 Proved of `bare_text`, for the functions that write and read one value. That the two calls that use text pass each value through those is only tested.
 - **A value that can be read without `bare_text` is read the same with it.**
-- **Wherever `bare_text` changes how a value is written,** that value is a text, is written as its own characters, and is read back as the same text.
+- **A text that `bare_text` writes without quotes comes back the same,** if your store doesn't trim or change it. It's written as its own characters.
+- **Every other value is written, or refused, as it is without `bare_text`.**
 
 Checked at run time: the stack. Five functions recurse once for each level, up to `max_depth` or `max_value_depth`, and these are the 5 guards that `stet add` mentions. Reading or writing a text value recurses up to `max_value_depth` too. Comparing two values at one key recurses as deep as they go, and so does copying one in JavaScript or Wasm. In a native program, two values that you built yourself can be compared at 200,000 levels, but panic at 400,000.
 
@@ -166,7 +169,7 @@ Only tested:
 - Which separator and index style are in effect: yours, or those that `for_headers` sets. The code and the claims ask the same two functions.
 - How names that `flatten` wouldn't write are read or refused, such as those with needless quotes or escapes, a quote that's never closed, or a broken escape.
 - The rest of a report: each place, role, count and fault, that each contradiction has only keys at or below its place, that the report is the same in any order of pairs, and the wording, escaping and size of the message. Most of this is compared with a model in tests/model.tests.
-- All else that `flatten_to_text` and `restore_from_text` add: the JSON that they write and read, which values are too deep or too large, that they pass on your pairs and options unchanged and skip the others' values, and so the round trip through text.
+- All else that `flatten_to_text` and `restore_from_text` add: the JSON that they write and read, which values are too deep or too large, and that they pass on your pairs and options unchanged, and don't read the values of pairs that aren't yours.
 - Which texts go bare, and which values are read as bare texts. Both are compared with a plain reading of JSON's grammar, in tests/bare_model.tests.
 - That the stack has room for 10,000 levels in a native program, and for all that the default options allow in JavaScript and Wasm, under Node.
 
