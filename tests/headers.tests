@@ -103,6 +103,28 @@ test "keys that differ in case or by a needless escape are one place" {
   }
 }
 
+test "an underscore is escaped in a header's name, but not in its prefix" {
+  users = parse(`{"user_id":7,"user-id":8}`)
+  pairs = flatten_to_text(users, headers)
+  expect pairs == [("doc.user%5fid", "7"), ("doc.user-id", "8")]
+  expect restore_from_text(pairs, headers) == users
+  expect key_bytes(users, headers) == 24
+
+  document = parse(`{"a_b":1}`)
+  expect flatten_to_text(document, Options { ..headers, prefix: "my_app" })
+    == [("my_app.a%5fb", "1")]
+  expect flatten_to_text(document) == [("a_b", "1")]
+}
+
+test "a plain underscore is still read as itself, and a report's place has it escaped" {
+  expect restore_from_text([("doc.user_id", "7"), ("DOC.USER%5FID", "7")], headers).json()
+    == `{"user_id":7}`
+
+  both = Contradiction { place: "doc.user%5fid", as_value: ["doc.user%5fid", "doc.user_id"] }
+  expect problems_of([("doc.user_id", "7"), ("doc.user%5fid", "8")])
+    == Problems { contradictions: [both] }
+}
+
 fn expect_bad_keys(keys: [Str], fault: KeyFault, needs_percent: Bool = false) {
   for key in keys {
     expect problems_of([(key, "1")])
