@@ -9,7 +9,7 @@ import json { Tree }
 import ./escapes { is_printable }
 import ./flattening { are_pairs_of, key_bytes_of, leaves_of }
 import ./groups { is_consistent }
-import ./keys { is_header_key }
+import ./keys { has_no_underscore_after_prefix, is_header_key }
 import ./nesting { entries_of, is_acceptable, is_nesting }
 import ./options as settings
 import ./problems
@@ -47,6 +47,11 @@ pub fn flatten(document: Tree, options: Options = Options {}) -> List<Pair> {
   // A key has only characters that a header's name keeps, whatever the document and the prefix.
   claim if options.for_headers {
     every pair in result { is_header_key(pair.0) }
+  }
+
+  // A server that treats `_` and `-` as one can't rename a member.
+  claim if options.for_headers {
+    every pair in result { has_no_underscore_after_prefix(pair.0, options) }
   }
 
   flattening.flatten(document, options)
@@ -98,6 +103,10 @@ pub fn flatten_to_text(document: Tree, options: Options = Options {}) -> List<Te
     fails BadValue {
   claim if succeeds and options.for_headers {
     every pair in result { is_header_key(pair.0) and is_printable(pair.1) }
+  }
+
+  claim if succeeds and options.for_headers {
+    every pair in result { has_no_underscore_after_prefix(pair.0, options) }
   }
 
   var pairs = List<TextPair>()

@@ -12,6 +12,10 @@ pub spec fn is_header_key(key: [u8]) -> Bool {
   key.size > 0 and every byte in key { byte is 'a'..='z' | '0'..='9' | '-' | '_' | '.' | '%' }
 }
 
+pub spec fn has_no_underscore_after_prefix(key: [u8], options: Options) -> Bool {
+  every at in root_spelling(options).size..key.size { key[at] != '_' }
+}
+
 // The key of the whole document.
 pub spec fn root_spelling(options: Options) -> [u8] {
   claim if options.for_headers { is_header_key(result) }

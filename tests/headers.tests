@@ -244,3 +244,29 @@ test "any document is fit for headers, and comes back from among others in any c
 
   expect restore_from_text(received, options) == sample.tree()
 }
+
+// What a WSGI or CGI server hands on. It turns each name into a variable's and joins the values of
+// those that are then the same. The application takes each `_` in a variable's name for a `-`.
+fn through_gateway(pairs: [TextPair]) -> List<TextPair> {
+  var variables = Map<Text, List<Text>>()
+  for (key, value) in pairs {
+    variables.get_or_insert(key.upper_ascii().replace("-", "_"), []).push(value)
+  }
+
+  variables.map((name, values) => (name.replace("_", "-"), values.join(",")))
+}
+
+test "any document comes back through a server that treats _ and - as one" (
+  sample: json.Sample,
+  first: Text,
+  second: Text,
+  chosen: Options,
+) {
+  prefix = chosen.prefix.replace("_", "")
+  options = Options { ..chosen, prefix, for_headers: true, max_value_depth: 10_000 }
+
+  // Drawn names would seldom differ in just one character.
+  names = List.filled_by(128, code => "{first}{Char(u8(code))}{second}")
+  document = Tree.list([sample.tree(), json.from_members(names.map(name => (name[..], Tree.null)))])
+  expect restore_from_text(through_gateway(flatten_to_text(document, options)), options) == document
+}
