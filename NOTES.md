@@ -17,6 +17,7 @@
 10. With `for_headers`, every key that's written is one or more of `a` to `z`, digits, `-`, `_`, `.` and `%`, and every text value is printable ASCII, whatever my document and prefix.
 11. My document comes back from among any pairs that aren't mine, and with `for_headers`, however the ASCII case of its keys was changed.
 12. Any pairs that restore without `bare_text` restore to the same document with it.
+13. With `for_headers`, no key that's written has a `_` after its prefix.
 
 ## Other rules
 - The depth limit, `max_depth`, stops flattening, and doesn't refuse the document. What lies below it stays together as one value. Restoring refuses a key with more steps than the limit, which flattening never writes.

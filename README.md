@@ -88,10 +88,12 @@ x-order.city: "\u0141\u00f3d\u017a"
 {"orderId":7,"items":[{"sku":"A1"}],"city":"Łódź"}
 ```
 - **Steps** are joined by `.`, an index is a bare number, and quotes aren't used.
-- **In a name,** `a` to `z`, digits, `-` and `_` stand for themselves. Every other UTF-8 byte, capitals included, is `%` and two lower-case hex digits. So is the first digit of a name made of digits. The empty name is `%` alone.
+- **In a name,** `a` to `z`, digits and `-` stand for themselves. Every other UTF-8 byte, capitals and `_` included, is `%` and two lower-case hex digits, so `user_id` is `user%5fid`. So is the first digit of a name made of digits. The empty name is `%` alone.
 - **The prefix** is `doc` if you give none, so that no member can pose as a header such as `host`. Its ASCII capitals are lowered, and then each byte other than `a` to `z`, a digit, `-`, `_` or `.` is escaped. Keys are matched against that spelling, so `App` and `app` are the same prefix.
-- **Restoring** reads each ASCII capital in a key as its small letter, so keys that differ only in case are one place. A needless escape in a step is accepted, and a step with any escape is a name. A key of yours is bad if a step has any other character (`:bad_character`), a `%` without two hex digits (`:bad_escape`), or escapes that don't make UTF-8 (`:not_utf8`).
+- **Restoring** reads each ASCII capital in a key as its small letter, so keys that differ only in case are one place. A plain `_` is read as itself, so `doc.user_id` and `doc.user%5fid` are one place too. A needless escape in a step is accepted, and a step with any escape is a name. A key of yours is bad if a step has any other character (`:bad_character`), a `%` without two hex digits (`:bad_escape`), or escapes that don't make UTF-8 (`:not_utf8`).
 - **A text value** is written with only U+0020 to U+007E, and JSON escapes for the rest. Values are read as usual, and `flatten` and `restore` leave them alone.
+
+**Avoid a `_` in the prefix if a server may treat `_` and `-` as one,** as WSGI and CGI servers do. It's written as it is, so your keys could come back under another prefix, and be skipped. Such a server gives you `HTTP_DOC.USER_ID` for `doc.user-id`, so take off the `HTTP_` and turn each `_` back into `-` before you restore.
 
 ## Texts without quotes
 With `bare_text`, people can write settings by hand:
@@ -147,7 +149,7 @@ fn main() {
 Proved of `flatten`, `key_bytes` and `restore`, for all documents, pairs and options. The claims are in flatdoc.stet, proved.stet, keys.stet and escapes.stet, and the words that they use are defined in proofs/.
 - **A flattened document comes back,** with the same values, items and members, in the same order. That `==` says so too is only tested, since it also compares a hash table that's private to the json package.
 - **It comes back from among any pairs that aren't yours,** and with `for_headers`, however the ASCII case of its keys was changed.
-- **With `for_headers`, every key is one or more of `a` to `z`, digits, `-`, `_`, `.` and `%`.** This is proved of `flatten_to_text` too, and so is that its values are then printable ASCII.
+- **With `for_headers`, every key is one or more of `a` to `z`, digits, `-`, `_`, `.` and `%`, and has no `_` after its prefix.** This is proved of `flatten_to_text` too, and so is that its values are then printable ASCII.
 - **No name is misread.** `flatten` writes one pair for each value that it doesn't take apart, in order, and each key reads back as the path to its value.
 - **`key_bytes` is exactly the total size of the keys that `flatten` writes,** or 2^56 if that's less. Its time and memory aren't proved, and were only measured.
 - **Pairs are accepted exactly when** every key of yours can be read, no two of them contradict each other, and all lists together lack no more items than `max_missing_items` and 10,000,000 allow. Each of their values is then at its key's path, and the document has nothing else but the containers on the way and those nulls.
@@ -167,7 +169,7 @@ Checked at run time: the stack. Five functions recurse once for each level, up t
 
 Only tested:
 - Which separator and index style are in effect: yours, or those that `for_headers` sets. The code and the claims ask the same two functions.
-- How names that `flatten` wouldn't write are read or refused, such as those with needless quotes or escapes, a quote that's never closed, or a broken escape.
+- How names that `flatten` wouldn't write are read or refused, such as those with needless quotes or escapes, a plain `_` in a header, a quote that's never closed, or a broken escape.
 - The rest of a report: each place, role, count and fault, that each contradiction has only keys at or below its place, that the report is the same in any order of pairs, and the wording, escaping and size of the message. Most of this is compared with a model in tests/model.tests.
 - All else that `flatten_to_text` and `restore_from_text` add: the JSON that they write and read, which values are too deep or too large, and that they pass on your pairs and options unchanged, and don't read the values of pairs that aren't yours.
 - Which texts go bare, and which values are read as bare texts. Both are compared with a plain reading of JSON's grammar, in tests/bare_model.tests.

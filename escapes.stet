@@ -1,19 +1,20 @@
 // Spells names and values with only the characters that a message header keeps.
 //
 // A name's capitals are escaped too, since a header's name may come back in any case: `orderId` is
-// written as `order%49d`.
+// written as `order%49d`. So are its underscores, since some servers treat `_` and `-` as one.
 
 part proofs/escapes
 
 import ./keys { KeyFault }
 
-// Unlike a name, a prefix is never read back, so it can lose its capitals and keep its dots.
+// Unlike a name, a prefix is never read back, so it can lose its capitals, and keep its dots and
+// underscores.
 pub fn write_prefix(prefix: [u8]) -> Text {
   claim result.bytes == prefix_spelling(prefix)
 
   var key = ""
   for byte in prefix {
-    if byte == '.' { key.push('.') } else { add_byte(edit key, byte.lower_ascii()) }
+    if byte is '.' | '_' { key.push(byte) } else { add_byte(edit key, byte.lower_ascii()) }
   }
 
   key
@@ -37,7 +38,7 @@ pub fn add_name(edit key: Text, name: [u8]) {
 fn add_byte(edit key: Text, byte: u8) {
   claim key.bytes == old key.bytes + byte_spelling(byte)
 
-  if stands_for_itself(byte) { key.push(byte) } else { add_escape(edit key, byte) }
+  if is_written_plainly(byte) { key.push(byte) } else { add_escape(edit key, byte) }
 }
 
 fn add_escape(edit key: Text, byte: u8) {
@@ -58,7 +59,10 @@ fn hex_digit(value: u8) -> Ascii {
   if value < 10 { '0' + value } else { 'a' + (value - 10) }
 }
 
-fn stands_for_itself(byte: u8) -> Bool { byte is 'a'..='z' | '0'..='9' | '-' | '_' }
+fn is_written_plainly(byte: u8) -> Bool { byte is 'a'..='z' | '0'..='9' | '-' }
+
+// No name is written with a plain `_`, but keys that are already stored may have one.
+fn stands_for_itself(byte: u8) -> Bool { is_written_plainly(byte) or byte == '_' }
 
 // Reads one step of a key whose capitals have been lowered.
 pub fn read_name(word: [u8]) -> Text fails KeyFault {

@@ -7,16 +7,17 @@ pub spec fn is_printable(text: [u8]) -> Bool {
 }
 
 // Whether a step may have this byte, as flattening writes it.
-pub spec fn is_step_byte(byte: u8) -> Bool { byte is 'a'..='z' | '0'..='9' | '-' | '_' | '%' }
+pub spec fn is_step_byte(byte: u8) -> Bool { byte is 'a'..='z' | '0'..='9' | '-' | '%' }
 
 pub spec fn prefix_spelling(prefix: [u8]) -> [u8] {
   opaque
 
-  claim result.size >= prefix.size and every byte in result { is_step_byte(byte) or byte == '.' }
+  claim result.size >= prefix.size
+    and every byte in result { is_step_byte(byte) or byte is '.' | '_' }
 
   last = prefix.last() else return []
   before = prefix_spelling(prefix[..prefix.size - 1])
-  before + if last == '.' { ['.'] } else { byte_spelling(last.lower_ascii()) }
+  before + if last is '.' | '_' { [last] } else { byte_spelling(last.lower_ascii()) }
 }
 
 pub spec fn name_spelling(name: [u8]) -> [u8] {
@@ -38,7 +39,7 @@ spec fn escaped(bytes: [u8]) -> [u8] {
 spec fn byte_spelling(byte: u8) -> [u8] {
   claim result.size > 0 and every written in result { is_step_byte(written) }
 
-  if byte is 'a'..='z' | '0'..='9' | '-' | '_' { [byte] } else { escape_of(byte) }
+  if byte is 'a'..='z' | '0'..='9' | '-' { [byte] } else { escape_of(byte) }
 }
 
 spec fn escape_of(byte: u8) -> [u8] {

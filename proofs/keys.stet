@@ -42,6 +42,7 @@ pub spec fn is_mine(key: [u8], options: Options) -> Bool {
 pub spec fn key_spelling(path: [Step], options: Options) -> [u8] {
   claim result.size >= root_spelling(options).size + path.size
   claim if options.for_headers { is_header_key(result) }
+  claim if options.for_headers { has_no_underscore_after_prefix(result, options) }
 
   last = path.last() else return root_spelling(options)
   before = key_spelling(path[..path.size - 1], options)
