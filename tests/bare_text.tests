@@ -110,6 +110,14 @@ test "a text that would be refused as JSON keeps its quotes" {
   expect_trip(:text(text), [("", json.quote(text))], Options { ..bare, max_value_depth: 1 })
 }
 
+test "a text with a line break or another control character keeps its quotes" {
+  expect_trip(parse(`{"note":"x\nadmin=true","t":"a\tb","dir":"C:\\temp"}`), [
+    ("note", `"x\nadmin=true"`),
+    ("t", `"a\tb"`),
+    ("dir", `C:\temp`),
+  ])
+}
+
 test "in a header, only a text of printable ASCII is bare" {
   (text, written) = each(
     ("Łódź", `"\u0141\u00f3d\u017a"`),
