@@ -6,6 +6,10 @@ pub spec fn is_printable(text: [u8]) -> Bool {
   every byte in text { 0x20 <= byte <= 0x7e }
 }
 
+pub spec fn has_no_controls(text: [u8]) -> Bool {
+  every byte in text { byte >= 0x20 }
+}
+
 // Whether a step may have this byte, as flattening writes it.
 pub spec fn is_step_byte(byte: u8) -> Bool { byte is 'a'..='z' | '0'..='9' | '-' | '%' }
 
