@@ -54,7 +54,7 @@ The options can be left out. Restore with the same ones that you flattened with,
 ## Keys
 Without `for_headers`, a name that could be misread is escaped by putting it in double quotes, and doubling any quote inside it. That's a name that is empty, starts with a quote, or holds or runs into the separator. With `:brackets` it's also one that holds `[`, and with `:separated`, one made of digits. So `{"404":1}` has the key `"404"` there, and never comes back as a list.
 
-Other characters, including line breaks, are left alone. If your store allows only some characters, use `for_headers`, or check or encode the keys for it.
+Other characters, including line breaks and `=`, are left alone. **So in a file of `key=value` lines, whoever chooses a name could add a setting.** If your store allows only some characters, use `for_headers`, or check or encode the keys for it.
 
 ## Sharing a store
 A `prefix` stands where a first name would, but is never quoted, and doesn't count towards `max_depth`. With `app`, keys look like `app.db.port` or `app[0]`, and a document such as `7` or `[]` is at `app`. `{}` still has no pairs.
@@ -121,8 +121,9 @@ fn main() {
 **A slip such as `ture` or `[1,2` is then taken for a text, and isn't reported.** So check the types of the settings that you read.
 
 - **Restoring** reads JSON as usual, even with spaces around it, and still refuses JSON that's too deep, repeats a name or has half a surrogate pair. Any other value is a text, with nothing trimmed or unescaped.
-- **Flattening** writes a text as its own characters, line breaks included, and the empty text as an empty value. Other values are still JSON, with any texts inside them.
+- **Flattening** writes a text as its own characters, and the empty text as an empty value. Other values are still JSON, with any texts inside them.
 - **A text that's JSON itself keeps its quotes,** as `1234`, `true` and `"x"` do, since it wouldn't come back otherwise.
+- **So does a text with a character below U+0020,** such as a line break or a tab, which is then escaped. That keeps each value on one line. Names have no such protection (see [Keys](#keys)).
 - **With `for_headers`, so does a text that isn't all printable ASCII.** `paid in full` is bare, but `Łódź` is still `"\u0141\u00f3d\u017a"`.
 - **The limit of 1 GiB** applies to the value as it's written, in both directions.
 
@@ -164,6 +165,7 @@ Proved of `bare_text`, for the functions that write and read one value. That the
 - **A value that can be read without `bare_text` is read the same with it.**
 - **A text that `bare_text` writes without quotes comes back the same,** if your store doesn't trim or change it. It's written as its own characters.
 - **Every other value is written, or refused, as it is without `bare_text`.**
+- **No text is written with a character below U+0020,** whatever the options. For numbers, lists and objects, that's only tested.
 
 Checked at run time: the stack. Five functions recurse once for each level, up to `max_depth` or `max_value_depth`, and these are the 5 guards that `stet add` mentions. Reading or writing a text value recurses up to `max_value_depth` too. Comparing two values at one key recurses as deep as they go, and so does copying one in JavaScript or Wasm. In a native program, two values that you built yourself can be compared at 200,000 levels, but panic at 400,000.
 

@@ -154,11 +154,12 @@ internal fn write_value(value: Tree, options: Options) -> Text fails ValueFault 
   escapes.printable_json(value.json(), json.max_size) else fail :unreadable
 }
 
-// A text that's JSON itself has to keep its quotes. Without them, it would come back as some other
-// value, or be refused.
 fn can_go_bare(text: Str, options: Options) -> Bool {
-  if options.for_headers and not text.bytes.all(byte => byte is ' '..='~') { return false }
+  // In a file of lines, what follows a line break would be another setting.
+  if text.bytes.any(byte => byte < ' ') { return false }
+  if options.for_headers and text.bytes.any(byte => byte > '~') { return false }
 
+  // A text that's JSON itself would come back as some other value, or be refused.
   _ = parse_value(text, options) catch error { return is_bare(text, error) }
   false
 }

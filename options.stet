@@ -34,8 +34,8 @@ pub data Options {
   // Writes only what a message header can carry, and reads keys in any case. `separator` and
   // `index_style` are then ignored, and an empty prefix counts as "doc".
   for_headers: Bool = false,
-  // Writes a text without its quotes, unless it would be taken for JSON or a header couldn't carry
-  // it, and reads a value that isn't JSON as a text. Only the two calls that use text look at this.
+  // Writes a text without its quotes, unless it would be taken for JSON or a store could damage it,
+  // and reads a value that isn't JSON as a text. Only the two calls that use text look at this.
   bare_text: Bool = false,
 }
 

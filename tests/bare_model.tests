@@ -89,7 +89,8 @@ fn check(text: Str, for_headers: Bool) {
   expect outcome(text, bare)
     == if is_json(text) { outcome(text, quoted) } else { :restored(document) }
 
-  is_unfit = for_headers and text.chars.any(char => char is not ' '..='~')
+  is_unfit = text.chars.any(char => Int(char) < 0x20)
+    or (for_headers and text.chars.any(char => char is not ' '..='~'))
   written = flatten_to_text(document, bare)[0].1
   expect written
     == if is_json(text) or is_unfit { flatten_to_text(document, quoted)[0].1 } else { text }

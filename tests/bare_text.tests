@@ -32,6 +32,10 @@ test "a value that isn't JSON is a text, exactly as it was given" {
     == Problems { bad_values: ["a", "b", "c", "d", "g"].map(key => BadValue { key }) }
 }
 
+test "a value is read as a text even if that text would be written in quotes" {
+  expect restore_from_text([("a", " x "), ("b", "x\ny")], bare) == parse(`{"a":" x ","b":"x\ny"}`)
+}
+
 test "two values at one place are compared after they're read" {
   expect restore_from_text([("a", "x"), ("a", `"x"`)], bare) == parse(`{"a":"x"}`)
   expect problems_of([("a", "x"), ("a", each("y", "null"))])
