@@ -122,6 +122,21 @@ test "a text with a line break or another control character keeps its quotes" {
   ])
 }
 
+test "a text with a space at either end keeps its quotes, with headers or without" {
+  (options, start) = each((bare, ""), (headers, "doc."))
+  expect_trip(
+    parse(`{"pw":" secret","name":"Ann ","gap":" ","say":"a b","none":""}`),
+    [
+      ("{start}pw", `" secret"`),
+      ("{start}name", `"Ann "`),
+      ("{start}gap", `" "`),
+      ("{start}say", "a b"),
+      ("{start}none", ""),
+    ],
+    options,
+  )
+}
+
 test "in a header, only a text of printable ASCII is bare" {
   (text, written) = each(
     ("Łódź", `"\u0141\u00f3d\u017a"`),
