@@ -6,7 +6,7 @@ pub module
 must only panic explicitly
 
 import json { Tree }
-import ./escapes { has_no_controls, is_printable }
+import ./escapes { has_no_controls, has_no_outer_spaces, is_printable }
 import ./flattening { are_pairs_of, key_bytes_of, leaves_of }
 import ./groups { is_consistent }
 import ./keys { has_no_underscore_after_prefix, is_header_key }
@@ -140,8 +140,9 @@ pub fn restore_from_text(pairs: [TextPair], options: Options = Options {}) -> Tr
 internal fn write_value(value: Tree, options: Options) -> Text fails ValueFault {
   claim if succeeds and options.for_headers { is_printable(result) }
 
-  // No text can end its line and begin another setting, whatever the options.
+  // Whatever the options, no text can end its line and begin another setting, or be trimmed.
   claim if succeeds and value is :text(_) { has_no_controls(result) }
+  claim if succeeds and value is :text(_) { has_no_outer_spaces(result) }
 
   if options.bare_text and value is :text(text) and can_go_bare(text, options) { return text }
 

@@ -10,6 +10,8 @@ pub spec fn has_no_controls(text: [u8]) -> Bool {
   every byte in text { byte >= 0x20 }
 }
 
+pub spec fn has_no_outer_spaces(text: [u8]) -> Bool { text.first() != ' ' and text.last() != ' ' }
+
 // Whether a step may have this byte, as flattening writes it.
 pub spec fn is_step_byte(byte: u8) -> Bool { byte is 'a'..='z' | '0'..='9' | '-' | '%' }
 

@@ -6,10 +6,11 @@ import json { Tree }
 fn check_values(document: Tree, options: Options) {
   for (_, value) in flatten_to_text(document, Options { ..options, max_value_depth: 10_000 }) {
     expect value.chars.all(char => char >= ' ')
+    expect value.trim() == value
   }
 }
 
-test "no value has a control character, whatever the document and the options" (
+test "no value has a control character or can be trimmed, whatever the document and the options" (
   sample: json.Sample,
   texts: List<Text>,
   options: Options,
@@ -18,7 +19,7 @@ test "no value has a control character, whatever the document and the options" (
   for bare_text in [false, true] { check_values(document, Options { ..options, bare_text }) }
 }
 
-test "nor does one with any ASCII character at its start, in its middle or at its end" {
+test "that holds for a text with any ASCII character at its start, in its middle or at its end" {
   options = Options {
     max_depth: each(1, 100),
     for_headers: each(false, true),
