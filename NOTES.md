@@ -1,8 +1,7 @@
 # Notes
 
 ## Open questions
-- **May some texts keep their quotes with `bare_text`?** The ticket has every text written bare, but that would break rules 8 and 10. The text `5432` would come back as a number, the text `{"k":1,"k":2}` would be refused, and a line break would get into a header. So on just those texts the rules win, as the first line on `bare_text` below says.
-- **Should a text with a space at either end keep its quotes in a header?** It's written bare, as the ticket says, since no rule forbids that. But HTTP trims such spaces, so they'd be lost on the way. README.md warns of it.
+None.
 
 ## Rules that must always hold
 1. I get back the document that I flattened, with its empty lists, empty objects and names made of digits, whatever options I chose.
@@ -18,7 +17,7 @@
 11. My document comes back from among any pairs that aren't mine, and with `for_headers`, however the ASCII case of its keys was changed.
 12. Any pairs that restore without `bare_text` restore to the same document with it.
 13. With `for_headers`, no key that's written has a `_` after its prefix.
-14. No text value that's written has a character below U+0020, whatever my document and options.
+14. No text value that's written begins or ends with a space, or has a character below U+0020, whatever my document and options.
 
 ## Other rules
 - The depth limit, `max_depth`, stops flattening, and doesn't refuse the document. What lies below it stays together as one value. Restoring refuses a key with more steps than the limit, which flattening never writes.
@@ -36,7 +35,7 @@
 - A text value that only reaches 1 GiB once it's escaped for headers is refused as unreadable, like any other of that size.
 - Nothing inside a contradicted place is reported separately. Its keys are all in that one report, and any further problem among them shows once it's settled.
 - Any gap inside a list that has one is only counted, in that list's report, and the count stops at 2^56.
-- With `bare_text`, a text is still written as JSON if it's JSON itself, even JSON that would be refused, if it has a character below U+0020, or if `for_headers` is set and it isn't all printable ASCII. Every other text is bare.
+- With `bare_text`, a text is still written as JSON if it's JSON itself, even JSON that would be refused, if it begins or ends with a space, if it has a character below U+0020, or if `for_headers` is set and it isn't all printable ASCII. Every other text is bare.
 - A value counts as JSON even with spaces, tabs or line breaks around it, or one byte-order mark before it. So with `bare_text`, a `1` between two spaces is a number.
 - A value of 1 GiB as it's written is unreadable, bare or not. A shorter bare text is accepted, however large its JSON would be.
 - With `for_headers`, the message for a key such as `doc..a` says that an empty name is written `%`. Its fault is `:empty_name`, and it's the only kind of bad key that has `needs_percent` set.

@@ -124,10 +124,11 @@ fn main() {
 - **Flattening** writes a text as its own characters, and the empty text as an empty value. Other values are still JSON, with any texts inside them.
 - **A text that's JSON itself keeps its quotes,** as `1234`, `true` and `"x"` do, since it wouldn't come back otherwise.
 - **So does a text with a character below U+0020,** such as a line break or a tab, which is then escaped. That keeps each value on one line. Names have no such protection (see [Keys](#keys)).
+- **So does a text that begins or ends with a space,** U+0020, since HTTP and many readers of settings would trim it.
 - **With `for_headers`, so does a text that isn't all printable ASCII.** `paid in full` is bare, but `Łódź` is still `"\u0141\u00f3d\u017a"`.
 - **The limit of 1 GiB** applies to the value as it's written, in both directions.
 
-**HTTP trims the spaces at each end of a header's value,** and some stores drop an empty value. A bare text has no quotes to protect it from that, so leave `bare_text` off if such texts have to survive the trip.
+**Some stores drop an empty value,** and some also trim other blanks, such as U+00A0. A bare text has no quotes to protect it from that, so leave `bare_text` off if such texts have to survive the trip.
 
 ## Problems
 `restore` reports problems together, sorted, so the pairs' order makes no difference. `"{problems}"` is a message that covers them all. It spells each key as a JSON string, and escapes whatever could break a line or control a terminal. A report has each key whole, as it was given, and each place as `flatten` would spell it, with the prefix.
@@ -165,7 +166,7 @@ Proved of `bare_text`, for the functions that write and read one value. That the
 - **A value that can be read without `bare_text` is read the same with it.**
 - **A text that `bare_text` writes without quotes comes back the same,** if your store doesn't trim or change it. It's written as its own characters.
 - **Every other value is written, or refused, as it is without `bare_text`.**
-- **No text is written with a character below U+0020,** whatever the options. For numbers, lists and objects, that's only tested.
+- **No text is written with a space at either end, or with a character below U+0020,** whatever the options. For numbers, lists and objects, that's only tested.
 
 Checked at run time: the stack. Five functions recurse once for each level, up to `max_depth` or `max_value_depth`, and these are the 5 guards that `stet add` mentions. Reading or writing a text value recurses up to `max_value_depth` too. Comparing two values at one key recurses as deep as they go, and so does copying one in JavaScript or Wasm. In a native program, two values that you built yourself can be compared at 200,000 levels, but panic at 400,000.
 

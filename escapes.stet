@@ -109,10 +109,17 @@ fn read_escape(word: [u8], at: Size) -> u8? {
 // source mustn't have tabs or line breaks between its values, since only strings can hold escapes.
 pub fn printable_json(source: Str, max_size: Size) -> Text? {
   claim if result is some(written) { is_printable(written) and written.size <= max_size }
+  claim if result is some(written) and has_no_outer_spaces(source) { has_no_outer_spaces(written) }
 
   var text = ""
   for char in source.chars {
+    invariant _rest.size <= source.size and _rest.bytes == source.bytes[source.size - _rest.size..]
+    invariant text.is_empty() == (_rest.size == source.size)
+    invariant if text.bytes.first() == ' ' { source.bytes.first() == ' ' }
+    invariant if _rest.is_empty() and text.bytes.last() == ' ' { source.bytes.last() == ' ' }
+
     if char is ' '..='~' { text.push(u8(Int(char))) } else { add_json_escape(edit text, char) }
+    prove (text.bytes.last() == ' ') == (char == ' ')
     if text.size > max_size { return none }
   }
 
@@ -121,6 +128,9 @@ pub fn printable_json(source: Str, max_size: Size) -> Text? {
 
 // JSON escapes UTF-16 units, so a character above U+FFFF takes a surrogate pair.
 pub fn add_json_escape(edit text: Text, char: Char) {
+  claim (old text.bytes).is_prefix_of(text.bytes) and text.size > old text.size
+  claim text.bytes[old text.size] == '\\' and text.bytes.last() != ' '
+
   code = Int(char)
   if code <= 0xffff { return add_unit(edit text, u16(code)) }
 

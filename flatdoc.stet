@@ -160,6 +160,9 @@ fn can_go_bare(text: Str, options: Options) -> Bool {
   if text.bytes.any(byte => byte < ' ') { return false }
   if options.for_headers and text.bytes.any(byte => byte > '~') { return false }
 
+  // HTTP and many readers of settings trim a value.
+  if text.starts_with(" ") or text.ends_with(" ") { return false }
+
   // A text that's JSON itself would come back as some other value, or be refused.
   _ = parse_value(text, options) catch error { return is_bare(text, error) }
   false

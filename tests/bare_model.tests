@@ -90,6 +90,7 @@ fn check(text: Str, for_headers: Bool) {
     == if is_json(text) { outcome(text, quoted) } else { :restored(document) }
 
   is_unfit = text.chars.any(char => Int(char) < 0x20)
+    or text.trim_chars(" ") != text
     or (for_headers and text.chars.any(char => char is not ' '..='~'))
   written = flatten_to_text(document, bare)[0].1
   expect written

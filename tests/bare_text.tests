@@ -143,7 +143,8 @@ test "in a header, only a text of printable ASCII is bare" {
     ("a\r\nHost: b", `"a\r\nHost: b"`),
     ("\u{1f}", `"\u001f"`),
     ("\u{7f}", `"\u007f"`),
-    (" ~ ", " ~ "),
+    ("~ ~", "~ ~"),
+    (" ~ ", `" ~ "`),
     (`\u0141`, `\u0141`),
     ("", ""),
   )
