@@ -67,6 +67,40 @@ test "the prefix alone is the whole document's place" {
   expect restore_from_text([("app", "1"), ("app.x", "2")], app) fails expected
 }
 
+test "a prefix may end in the separator" {
+  options = Options { prefix: "APP_", separator: "_" }
+  document = restore_from_text([("APP_PORT", "80"), ("APPLE_X", "1")], options)
+  expect document.json() == `{"PORT":80}`
+  expect flatten_to_text(document, options) == [("APP_PORT", "80")]
+  expect key_bytes(document, options) == 8
+
+  dotted = Options { prefix: "app." }
+  expect restore_from_text([("app.port", "80")], dotted).json() == `{"port":80}`
+  expect flatten_to_text(parse("[5]"), dotted) == [("app[0]", "5")]
+  expect flatten_to_text(parse("7"), dotted) == [("app", "7")]
+}
+
+test "in headers, the separator that a prefix may end in is always a dot" {
+  (prefix, key) = each(("X-Order.", "x-order.id"), ("X-Order/", "x-order%2f.id"))
+  expect flatten_to_text(parse(`{"id":7}`), Options { prefix, separator: "/", for_headers: true })
+    == [(key, "7")]
+}
+
+test "only one separator is left off a prefix" {
+  pairs: List<TextPair> = [("app..port", "80")]
+  expected = Problems { bad_keys: [BadKey { key: "app..port", fault: :empty_name }] }
+  expect restore_from_text(pairs, Options { prefix: "app." }) fails expected
+  expect restore_from_text(pairs, Options { prefix: "app.." }).json() == `{"port":80}`
+}
+
+test "a prefix that's only the separator, or that ends in a part of it, stays as it is" {
+  document = parse(`{"a":1}`)
+  expect flatten_to_text(document, Options { prefix: ".", for_headers: each(false, true) })
+    == [("..a", "1")]
+  expect flatten_to_text(document, Options { prefix: "app_", separator: "__" })
+    == [("app___a", "1")]
+}
+
 test "a document comes back under an awkward prefix, beside keys that nearly have it" {
   prefix = each("a_", "_", ".", `"`, `"a"`, "a[", "[0]", "7", "é")
   options = Options { prefix, separator: each(".", "__", "→"), index_style: each(IndexStyle.all) }
