@@ -115,6 +115,12 @@ pub fn is_under(key: Str, root: Str, options: Options) -> Bool {
   proved require root.bytes == root_spelling(options)
   claim result == is_mine(key, options)
 
+  // Whoever writes a prefix such as `APP_` means all the keys that begin with it.
+  spec given = whole_prefix_spelling(options)
+  claim if ends_in_separator(options) and key.size >= given.size {
+    if is_same_key(key.bytes[..given.size], given, options) { result }
+  }
+
   if root.is_empty() { return true }
 
   has_root = if options.for_headers {

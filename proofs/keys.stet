@@ -24,6 +24,17 @@ pub spec fn root_spelling(options: Options) -> [u8] {
   if options.prefix.is_empty() { "doc".bytes } else { escapes.prefix_spelling(options.prefix) }
 }
 
+// Whether the prefix is some text followed by the separator.
+spec fn ends_in_separator(options: Options) -> Bool {
+  at = options.prefix.size - options.joiner().size
+  at > 0 and appears_at(options.prefix, options.joiner(), at)
+}
+
+// All of the prefix, as it would stand in a key.
+spec fn whole_prefix_spelling(options: Options) -> [u8] {
+  if options.for_headers { escapes.prefix_spelling(options.prefix) } else { options.prefix.bytes }
+}
+
 // In headers, keys that differ only in the case of their ASCII letters are the same.
 pub spec fn is_same_key(a: [u8], b: [u8], options: Options) -> Bool {
   if options.for_headers { a.lower_ascii() == b.lower_ascii() } else { a == b }

@@ -1,8 +1,8 @@
 // A document that shares its store with other keys.
 
 import flatdoc {
-  BadKey, BadValue, Contradiction, Gap, IndexStyle, Options, Problems, TextPair, flatten_to_text,
-  key_bytes, restore_from_text,
+  BadKey, BadValue, Contradiction, Gap, IndexStyle, Options, Problems, TextPair, flatten,
+  flatten_to_text, key_bytes, restore, restore_from_text,
 }
 import json { Tree }
 
@@ -35,7 +35,7 @@ test "pairs that aren't under the prefix are skipped" {
   ]
   expect restore_from_text(pairs, app).json() == `{"port":80}`
   expect restore_from_text(pairs[1..], app).json() == `{}`
-  expect flatdoc.restore(pairs.map(pair => (pair.0, Tree.null)), app).json() == `{"port":null}`
+  expect restore(pairs.map(pair => (pair.0, Tree.null)), app).json() == `{"port":null}`
 }
 
 test "a bracket follows the prefix only in the brackets style" {
@@ -99,6 +99,32 @@ test "a prefix that's only the separator, or that ends in a part of it, stays as
     == [("..a", "1")]
   expect flatten_to_text(document, Options { prefix: "app_", separator: "__" })
     == [("app___a", "1")]
+}
+
+type Stem = Text where not it.is_empty()
+
+test "every call leaves the last separator off any prefix, and keeps the rest" (
+  sample: json.Sample,
+  start: Stem,
+  chosen: Options,
+) {
+  document = sample.tree()
+  separator = if chosen.for_headers { "." } else { chosen.separator }
+  stem = start + separator.repeat(each(0, 1))
+  options = Options { ..chosen, prefix: stem + separator, max_value_depth: 10_000 }
+
+  // No separator has a digit, so this prefix is kept whole. Its keys are mine but for that digit.
+  marked = Options { ..options, prefix: stem + "0" }
+  end = flatten(:null, marked)[0].0.size
+  pairs = flatten(document, marked).map(((key, value)) => (key[..end - 1] + key[end..], value))
+
+  expect flatten(document, options) == pairs
+  expect key_bytes(document, options) == pairs.sum(pair => pair.0.size)
+  expect restore(pairs, options) == document
+
+  written = flatten_to_text(document, options)
+  expect written.map(pair => pair.0) == pairs.map(pair => pair.0)
+  expect restore_from_text(written, options) == document
 }
 
 test "a document comes back under an awkward prefix, beside keys that nearly have it" {
