@@ -31,7 +31,7 @@ None.
 - An empty name without quotes (`a..b`) and an index with a leading zero (`a[01]`, or `a.01` in the separated style or with `for_headers`) are refused.
 - A key with several faults is reported once, for its first bad step. With `for_headers`, that step's fault is its first stray character or broken escape, and UTF-8 is checked only if it has neither.
 - A pair that isn't mine is skipped without its value being read, and a long prefix doesn't make that slower than reading its key.
-- With a prefix, a message calls the whole document by that prefix, and not "the document".
+- With a prefix, a message calls the whole document by that prefix, without any separator that was left off, and not "the document".
 - A text value that only reaches 1 GiB once it's escaped for headers is refused as unreadable, like any other of that size.
 - Nothing inside a contradicted place is reported separately. Its keys are all in that one report, and any further problem among them shows once it's settled.
 - Any gap inside a list that has one is only counted, in that list's report, and the count stops at 2^56.

@@ -47,7 +47,7 @@ The options can be left out. Restore with the same ones that you flattened with,
 | `max_depth` | 100 | The most names and indexes in a key, from 1 to 10,000. What lies deeper stays together as one value. |
 | `max_missing_items` | 0 | How many list items that no key gives may be restored as null, in the whole document. Anything above 10,000,000 (about 320 MB) counts as 10,000,000. |
 | `max_value_depth` | 500 | The most lists and objects that may lie inside one another in a text value, from 1 to 10,000. `1` has depth 0, `[]` has 1 and `[{}]` has 2, whatever the key. `flatten` and `restore` ignore it. |
-| `prefix` | `""` | Any text. If it isn't empty, every key begins with it, and restoring skips the pairs that aren't under it. See [Sharing a store](#sharing-a-store). |
+| `prefix` | `""` | Any text. If it isn't empty, every key begins with it, and restoring skips the pairs that aren't under it. A separator at its end is left off. See [Sharing a store](#sharing-a-store). |
 | `for_headers` | `false` | Writes only what a message header can carry, and reads keys in any case. `separator` and `index_style` are then ignored. See [Message headers](#message-headers). |
 | `bare_text` | `false` | Writes a text without its quotes where that's safe, and reads a value that isn't JSON as a text. It changes no key, and only the two calls that use text look at it. See [Texts without quotes](#texts-without-quotes). |
 
@@ -58,6 +58,10 @@ Other characters, including line breaks and `=`, are left alone. **So in a file 
 
 ## Sharing a store
 A `prefix` stands where a first name would, but is never quoted, and doesn't count towards `max_depth`. With `app`, keys look like `app.db.port` or `app[0]`, and a document such as `7` or `[]` is at `app`. `{}` still has no pairs.
+
+If the prefix is some text followed by the separator, every call leaves off that one separator, and what remains is the prefix in all that follows. So `app.` means `app`, and with the separator `_`, `APP_` finds `APP_PORT`, and a key that's just `APP` too. With `for_headers`, that separator is `.`. A prefix that's only the separator stays as it is.
+
+**Stored keys such as `app..port` are bad keys with the prefix `app.`.** Double the separator, as in `app..`, and they're still read.
 
 A key is yours if it's the prefix, alone or followed by the separator, or by `[` in the brackets style. So `apple.x` isn't. Restoring skips every other pair, and reports nothing about its key or value. If none is yours, the document is `{}`, which is also what a misspelled prefix gets you. With neither a prefix nor `for_headers`, every key is yours.
 
@@ -152,6 +156,7 @@ Proved of `flatten`, `key_bytes` and `restore`, for all documents, pairs and opt
 - **A flattened document comes back,** with the same values, items and members, in the same order. That `==` says so too is only tested, since it also compares a hash table that's private to the json package.
 - **It comes back from among any pairs that aren't yours,** and with `for_headers`, however the ASCII case of its keys was changed.
 - **With `for_headers`, every key is one or more of `a` to `z`, digits, `-`, `_`, `.` and `%`, and has no `_` after its prefix.** This is proved of `flatten_to_text` too, and so is that its values are then printable ASCII.
+- **If your prefix is some text followed by the separator, every key that begins with it is yours.** With `for_headers`, that's as a header spells it, in any case.
 - **No name is misread.** `flatten` writes one pair for each value that it doesn't take apart, in order, and each key reads back as the path to its value.
 - **`key_bytes` is exactly the total size of the keys that `flatten` writes,** or 2^56 if that's less. Its time and memory aren't proved, and were only measured.
 - **Pairs are accepted exactly when** every key of yours can be read, no two of them contradict each other, and all lists together lack no more items than `max_missing_items` and 10,000,000 allow. Each of their values is then at its key's path, and the document has nothing else but the containers on the way and those nulls.

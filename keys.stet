@@ -41,10 +41,11 @@ pub fn write_key(path: [Step], options: Options) -> Text {
 pub fn write_root(options: Options) -> Text {
   claim result.bytes == root_spelling(options)
 
-  if not options.for_headers { return options.prefix }
+  stem = options.stem()
+  if not options.for_headers { return stem }
 
   // Without any prefix, a member could pose as a header such as `host`.
-  if options.prefix.is_empty() { "doc" } else { escapes.write_prefix(options.prefix) }
+  if stem.is_empty() { "doc" } else { escapes.write_prefix(stem) }
 }
 
 // No step is spelled as nothing, so only the first one can find the key empty.

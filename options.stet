@@ -30,6 +30,7 @@ pub data Options {
   max_value_depth: Depth = 500,
   // What every key begins with, so that the document can share its store. Restoring skips the pairs
   // that don't have it. It stands where a first name would, but is never quoted, and isn't a level.
+  // If it's some text followed by the separator, that one separator is left off.
   prefix: Text = "",
   // Writes only what a message header can carry, and reads keys in any case. `separator` and
   // `index_style` are then ignored, and an empty prefix counts as "doc".
@@ -42,6 +43,11 @@ pub data Options {
 // The separator that keys really have.
 internal fn Options.joiner(self) -> Str {
   if @for_headers { "." } else { @separator }
+}
+
+// The prefix that keys really have. Each step brings its own separator, so `app.` means `app`.
+internal fn Options.stem(self) -> Str {
+  if @prefix == @joiner() { @prefix } else { @prefix.trim_suffix(@joiner()) }
 }
 
 internal fn Options.has_brackets(self) -> Bool { @index_style is :brackets and not @for_headers }

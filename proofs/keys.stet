@@ -20,8 +20,10 @@ pub spec fn has_no_underscore_after_prefix(key: [u8], options: Options) -> Bool 
 pub spec fn root_spelling(options: Options) -> [u8] {
   claim if options.for_headers { is_header_key(result) }
 
-  if not options.for_headers { return options.prefix.bytes }
-  if options.prefix.is_empty() { "doc".bytes } else { escapes.prefix_spelling(options.prefix) }
+  left_off = if ends_in_separator(options) { options.joiner().size } else { 0 }
+  kept = options.prefix.bytes[..options.prefix.size - left_off]
+  if not options.for_headers { return kept }
+  if kept.is_empty() { "doc".bytes } else { escapes.prefix_spelling(kept) }
 }
 
 // Whether the prefix is some text followed by the separator.
