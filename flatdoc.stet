@@ -121,6 +121,13 @@ pub fn flatten_to_text(document: Tree, options: Options = Options {}) -> List<Te
 // Like `restore`, but reads each value as JSON, and refuses one that's deeper than
 // `max_value_depth`. With `bare_text`, a value that isn't JSON is a text, just as it's given.
 pub fn restore_from_text(pairs: [TextPair], options: Options = Options {}) -> Tree fails Problems {
+  // No value of mine that reaches 1 GiB is accepted, whatever it holds.
+  claim if succeeds {
+    every (key, text) in pairs {
+      if keys.is_mine(key, options) { text.size < 1 << 30 }
+    }
+  }
+
   root = keys.write_root(options)
   var parsed = List<Pair>(), bad_values = List<BadValue>()
   for (key, text) in pairs {
@@ -180,6 +187,8 @@ fn is_deeper(value: Tree, levels: Size) -> Bool {
 }
 
 internal fn read_value(text: Str, options: Options) -> Tree fails ValueFault {
+  claim if text.size >= 1 << 30 { fails :unreadable }
+
   value = parse_value(text, options).tree() catch error {
     if options.bare_text and is_bare(text, error) { return :text(text) }
     fail if error.cause is :too_deep { :too_deep } else { :unreadable }
