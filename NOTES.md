@@ -37,7 +37,7 @@ None.
 - Any gap inside a list that has one is only counted, in that list's report, and the count stops at 2^56.
 - With `bare_text`, a text is still written as JSON if it's JSON itself, even JSON that would be refused, if it begins or ends with a space, if it has a character below U+0020, or if `for_headers` is set and it isn't all printable ASCII. Every other text is bare.
 - A value counts as JSON even with spaces, tabs or line breaks around it, or one byte-order mark before it. So with `bare_text`, a `1` between two spaces is a number.
-- A value of 1 GiB as it's written is unreadable, bare or not. A shorter bare text is accepted, however large its JSON would be.
+- A value of 1 GiB as it's written is unreadable, bare or not, and even if it's also too deep. Every byte counts, including a byte-order mark. A shorter bare text is accepted, however large its JSON would be.
 - With `for_headers`, the message for a key such as `doc..a` says that an empty name is written `%`. Its fault is `:empty_name`, and it's the only kind of bad key that has `needs_percent` set.
 - A text value that isn't JSON is reported as unreadable, or with `bare_text` is a text, however many brackets it opens. JSON that's too deep is reported as that, even if it also repeats a name or has half a surrogate pair.
 - A text value that can't be read, or is too deep, counts as null when it's compared with another at its key.

@@ -142,7 +142,7 @@ fn main() {
 | `contradictions` | Each place that keys take to be both a value and a container, both a list and an object, or two different values. It has every key at or below the place, in `as_value`, `as_list` and `as_object`. |
 | `gaps` | Each list whose indexes skip items, if more are missing than `max_missing_items` allows. This is how `a[4000000000]` is refused, with no space set aside. Gaps inside such a list aren't listed again, and `missing_inside` counts their items. |
 | `bad_keys` | Each key that can't be read, with its fault: a misspelling, too many levels, or an index above 2^56. For an `:empty_name` with `for_headers`, `needs_percent` is set, and the message says to write `%`. |
-| `bad_values` | Each value given to `restore_from_text` that's refused, with its fault. That's `:too_deep` if it's deeper than `max_value_depth`. It's `:unreadable` if it isn't JSON and `bare_text` is off, or if it reaches 1 GiB, or is JSON that repeats a name in an object or has half a surrogate pair, such as `"\ud83d"`, which no text can hold. |
+| `bad_values` | Each value given to `restore_from_text` that's refused, with its fault. That's `:too_deep` if it's deeper than `max_value_depth`. It's `:unreadable` if it isn't JSON and `bare_text` is off, or if it reaches 1 GiB, counting any byte-order mark, or is JSON that repeats a name in an object or has half a surrogate pair, such as `"\ud83d"`, which no text can hold. |
 
 ## Input that you don't trust
 - **`flatten` has no limit on its output.** Each key repeats the names above it, so a long name over many values takes far more room flat: one document of 400 KB has 20 GB of keys. So before `flatten` or `flatten_to_text`, call `key_bytes` with the same options, and turn the document away if that's more than you have room for. The check's time and memory follow the size of the document, and not that of the keys.
@@ -173,13 +173,15 @@ Proved of `bare_text`, for the functions that write and read one value. That the
 - **Every other value is written, or refused, as it is without `bare_text`.**
 - **No text is written with a space at either end, or with a character below U+0020,** whatever the options. For numbers, lists and objects, that's only tested.
 
+Proved of `restore_from_text`: **it accepts no value of yours that reaches 1 GiB,** whatever the options.
+
 Checked at run time: the stack. Five functions recurse once for each level, up to `max_depth` or `max_value_depth`, and these are the 5 guards that `stet add` mentions. Reading or writing a text value recurses up to `max_value_depth` too. Comparing two values at one key recurses as deep as they go, and so does copying one in JavaScript or Wasm. In a native program, two values that you built yourself can be compared at 200,000 levels, but panic at 400,000.
 
 Only tested:
 - Which separator and index style are in effect: yours, or those that `for_headers` sets. The code and the claims ask the same two functions.
 - How names that `flatten` wouldn't write are read or refused, such as those with needless quotes or escapes, a plain `_` in a header, a quote that's never closed, or a broken escape.
 - The rest of a report: each place, role, count and fault, that each contradiction has only keys at or below its place, that the report is the same in any order of pairs, and the wording, escaping and size of the message. Most of this is compared with a model in tests/model.tests.
-- All else that `flatten_to_text` and `restore_from_text` add: the JSON that they write and read, which values are too deep or too large, and that they pass on your pairs and options unchanged, and don't read the values of pairs that aren't yours.
+- All else that `flatten_to_text` and `restore_from_text` add: the JSON that they write and read, which values are too deep, or too large to write, that those under 1 GiB are read, and that they pass on your pairs and options unchanged, and don't read the values of pairs that aren't yours.
 - Which texts go bare, and which values are read as bare texts. Both are compared with a plain reading of JSON's grammar, in tests/bare_model.tests.
 - That the stack has room for 10,000 levels in a native program, and for all that the default options allow in JavaScript and Wasm, under Node.
 

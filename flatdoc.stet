@@ -130,7 +130,11 @@ pub fn restore_from_text(pairs: [TextPair], options: Options = Options {}) -> Tr
 
   root = keys.write_root(options)
   var parsed = List<Pair>(), bad_values = List<BadValue>()
-  for (key, text) in pairs {
+  for at, (key, text) in pairs {
+    invariant every pair in pairs[..at] {
+      if bad_values.is_empty() and keys.is_mine(pair.0, options) { pair.1.size < 1 << 30 }
+    }
+
     if not keys.is_under(key, root, options) { continue }
 
     value = read_value(text, options) catch fault {
@@ -163,6 +167,8 @@ internal fn write_value(value: Tree, options: Options) -> Text fails ValueFault 
 }
 
 fn can_go_bare(text: Str, options: Options) -> Bool {
+  if text.size > json.max_size { return false }
+
   // In a file of lines, what follows a line break would be another setting.
   if text.bytes.any(byte => byte < ' ') { return false }
   if options.for_headers and text.bytes.any(byte => byte > '~') { return false }
@@ -171,7 +177,7 @@ fn can_go_bare(text: Str, options: Options) -> Bool {
   if text.starts_with(" ") or text.ends_with(" ") { return false }
 
   // A text that's JSON itself would come back as some other value, or be refused.
-  _ = parse_value(text, options) catch error { return is_bare(text, error) }
+  _ = parse_value(text, options) catch error { return error.cause is :not_json }
   false
 }
 
@@ -189,8 +195,11 @@ fn is_deeper(value: Tree, levels: Size) -> Bool {
 internal fn read_value(text: Str, options: Options) -> Tree fails ValueFault {
   claim if text.size >= 1 << 30 { fails :unreadable }
 
+  // The parser has this limit too, but doesn't count a byte-order mark.
+  if text.size > json.max_size { fail :unreadable }
+
   value = parse_value(text, options).tree() catch error {
-    if options.bare_text and is_bare(text, error) { return :text(text) }
+    if options.bare_text and error.cause is :not_json { return :text(text) }
     fail if error.cause is :too_deep { :too_deep } else { :unreadable }
   }
 
@@ -204,10 +213,4 @@ internal fn read_value(text: Str, options: Options) -> Tree fails ValueFault {
 fn parse_value(text: Str, options: Options) -> json.Doc fails json.Error {
   // The parser has to apply the limit, since making a Tree takes stack for each level.
   json.parse_with(text, json.Options { max_depth: options.max_value_depth })
-}
-
-// Whether a value that the parser refused can stand for its own characters. The parser's limit on
-// size leaves out a byte-order mark, which a bare text keeps.
-fn is_bare(text: Str, error: json.Error) -> Bool {
-  error.cause is :not_json and text.size <= json.max_size
 }
