@@ -119,7 +119,6 @@ pub fn printable_json(source: Str, max_size: Size) -> Text? {
     invariant if _rest.is_empty() and text.bytes.last() == ' ' { source.bytes.last() == ' ' }
 
     if char is ' '..='~' { text.push(u8(Int(char))) } else { add_json_escape(edit text, char) }
-    prove (text.bytes.last() == ' ') == (char == ' ')
     if text.size > max_size { return none }
   }
 

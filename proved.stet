@@ -41,6 +41,8 @@ pub fn round_trip_among_others(
     // The store has the same entries as the copies, since only my pairs give any.
     prove entries_of(store, options) == entries_of(copies, options) by {
       others_are_skipped(copies, options)
+
+      // The same goes for the store, whose pairs of mine are those of the copies.
       others_are_skipped(store, options)
     }
 
