@@ -33,11 +33,12 @@ None.
 - A pair that isn't mine is skipped without its value being read, and a long prefix doesn't make that slower than reading its key.
 - With a prefix, a message calls the whole document by that prefix, without any separator that was left off, and not "the document".
 - A text value that only reaches 1 GiB once it's escaped for headers is refused as unreadable, like any other of that size.
+- With `for_headers`, a place in a report has each `_` in a name as `%5f`, so it can be up to three times as long as the key that was given.
 - Nothing inside a contradicted place is reported separately. Its keys are all in that one report, and any further problem among them shows once it's settled.
 - Any gap inside a list that has one is only counted, in that list's report, and the count stops at 2^56.
 - With `bare_text`, a text is still written as JSON if it's JSON itself, even JSON that would be refused, if it begins or ends with a space, if it has a character below U+0020, or if `for_headers` is set and it isn't all printable ASCII. Every other text is bare.
 - A value counts as JSON even with spaces, tabs or line breaks around it, or one byte-order mark before it. So with `bare_text`, a `1` between two spaces is a number.
-- A value of 1 GiB as it's written is unreadable, bare or not, and even if it's also too deep. Every byte counts, including a byte-order mark. A shorter bare text is accepted, however large its JSON would be.
+- A value of 1 GiB as it's written is unreadable, bare or not. Every byte counts, including a byte-order mark, and restoring says so even if the value is also too deep. A shorter bare text is accepted, however large its JSON would be.
 - With `for_headers`, the message for a key such as `doc..a` says that an empty name is written `%`. Its fault is `:empty_name`, and it's the only kind of bad key that has `needs_percent` set.
 - A text value that isn't JSON is reported as unreadable, or with `bare_text` is a text, however many brackets it opens. JSON that's too deep is reported as that, even if it also repeats a name or has half a surrogate pair.
 - A text value that can't be read, or is too deep, counts as null when it's compared with another at its key.

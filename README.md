@@ -47,7 +47,7 @@ The options can be left out. Restore with the same ones that you flattened with,
 | `max_depth` | 100 | The most names and indexes in a key, from 1 to 10,000. What lies deeper stays together as one value. |
 | `max_missing_items` | 0 | How many list items that no key gives may be restored as null, in the whole document. Anything above 10,000,000 (about 320 MB) counts as 10,000,000. |
 | `max_value_depth` | 500 | The most lists and objects that may lie inside one another in a text value, from 1 to 10,000. `1` has depth 0, `[]` has 1 and `[{}]` has 2, whatever the key. `flatten` and `restore` ignore it. |
-| `prefix` | `""` | Any text. If it isn't empty, every key begins with it, and restoring skips the pairs that aren't under it. A separator at its end is left off. See [Sharing a store](#sharing-a-store). |
+| `prefix` | `""` | Any text. If it isn't empty, every key begins with it, and restoring skips the pairs that aren't under it. `app.` means `app`. See [Sharing a store](#sharing-a-store). |
 | `for_headers` | `false` | Writes only what a message header can carry, and reads keys in any case. `separator` and `index_style` are then ignored. See [Message headers](#message-headers). |
 | `bare_text` | `false` | Writes a text without its quotes where that's safe, and reads a value that isn't JSON as a text. It changes no key, and only the two calls that use text look at it. See [Texts without quotes](#texts-without-quotes). |
 
@@ -92,9 +92,9 @@ x-order.city: "\u0141\u00f3d\u017a"
 {"orderId":7,"items":[{"sku":"A1"}],"city":"Łódź"}
 ```
 - **Steps** are joined by `.`, an index is a bare number, and quotes aren't used.
-- **In a name,** `a` to `z`, digits and `-` stand for themselves. Every other UTF-8 byte, capitals and `_` included, is `%` and two lower-case hex digits, so `user_id` is `user%5fid`. So is the first digit of a name made of digits. The empty name is `%` alone.
+- **In a name,** `a` to `z`, digits and `-` stand for themselves. Every other UTF-8 byte, capitals and `_` included, is `%` and two lower-case hex digits, as in `user%5fid`. So is the first digit of a name made of digits. The empty name is `%` alone.
 - **The prefix** is `doc` if you give none, so that no member can pose as a header such as `host`. Its ASCII capitals are lowered, and then each byte other than `a` to `z`, a digit, `-`, `_` or `.` is escaped. Keys are matched against that spelling, so `App` and `app` are the same prefix.
-- **Restoring** reads each ASCII capital in a key as its small letter, so keys that differ only in case are one place. A plain `_` is read as itself, so `doc.user_id` and `doc.user%5fid` are one place too. A needless escape in a step is accepted, and a step with any escape is a name. A key of yours is bad if a step has any other character (`:bad_character`), a `%` without two hex digits (`:bad_escape`), or escapes that don't make UTF-8 (`:not_utf8`).
+- **Restoring** reads each ASCII capital in a key as its small letter, so keys that differ only in case are one place. A plain `_` is read as itself, so `doc.user_id` and `doc.user%5fid` are one place too. If you save over keys that have a plain `_`, remove them, or their values may contradict the new ones. A needless escape in a step is accepted, and a step with any escape is a name. A key of yours is bad if a step has any other character (`:bad_character`), a `%` without two hex digits (`:bad_escape`), or escapes that don't make UTF-8 (`:not_utf8`).
 - **A text value** is written with only U+0020 to U+007E, and JSON escapes for the rest. Values are read as usual, and `flatten` and `restore` leave them alone.
 
 **Avoid a `_` in the prefix if a server may treat `_` and `-` as one,** as WSGI and CGI servers do. It's written as it is, so your keys could come back under another prefix, and be skipped. Such a server gives you `HTTP_DOC.USER_ID` for `doc.user-id`, so take off the `HTTP_` and turn each `_` back into `-` before you restore.
@@ -171,7 +171,7 @@ Proved of `bare_text`, for the functions that write and read one value. That the
 - **A value that can be read without `bare_text` is read the same with it.**
 - **A text that `bare_text` writes without quotes comes back the same,** if your store doesn't trim or change it. It's written as its own characters.
 - **Every other value is written, or refused, as it is without `bare_text`.**
-- **No text is written with a space at either end, or with a character below U+0020,** whatever the options. For numbers, lists and objects, that's only tested.
+- **No text is written with a space at either end, or with a character below U+0020,** whatever the options. For every other kind of value, such as a number or a list that's kept together, that's only tested.
 
 Proved of `restore_from_text`: **it accepts no value of yours that reaches 1 GiB,** whatever the options.
 
@@ -181,7 +181,7 @@ Only tested:
 - Which separator and index style are in effect: yours, or those that `for_headers` sets. The code and the claims ask the same two functions.
 - How names that `flatten` wouldn't write are read or refused, such as those with needless quotes or escapes, a plain `_` in a header, a quote that's never closed, or a broken escape.
 - The rest of a report: each place, role, count and fault, that each contradiction has only keys at or below its place, that the report is the same in any order of pairs, and the wording, escaping and size of the message. Most of this is compared with a model in tests/model.tests.
-- All else that `flatten_to_text` and `restore_from_text` add: the JSON that they write and read, which values are too deep, or too large to write, that those under 1 GiB are read, and that they pass on your pairs and options unchanged, and don't read the values of pairs that aren't yours.
+- All else that `flatten_to_text` and `restore_from_text` add: the JSON that they write and read, which values are too deep, which are too large to write, that no smaller one is refused for its size, and that they pass on your pairs and options unchanged, and don't read the values of pairs that aren't yours.
 - Which texts go bare, and which values are read as bare texts. Both are compared with a plain reading of JSON's grammar, in tests/bare_model.tests.
 - That the stack has room for 10,000 levels in a native program, and for all that the default options allow in JavaScript and Wasm, under Node.
 
