@@ -1,6 +1,4 @@
-fn parse(source: Str) -> Tree {
-  Tree.read_json(source) else panic("the test's JSON is invalid")
-}
+import ./tests/helpers { parse, problems_of }
 
 fn flat_lines(source: Str, options: Options = Options {}) -> List<Text> {
   flatten(parse(source), options).map(((key, value)) => "{key}={value.json()}")
@@ -38,11 +36,6 @@ fn pairs_of(lines: [Str]) -> List<Pair> {
     (key, value) = line.cut('=')
     (copy key, parse(value else panic("the test's line has no =")))
   })
-}
-
-fn problems_of(pairs: [Pair], options: Options = Options {}) -> Problems {
-  _ = restore(pairs, options) catch found { return found }
-  Problems {}
 }
 
 // Expects the same report for these lines in both directions.

@@ -3,6 +3,7 @@
 
 import flatdoc { Options, Problems, flatten_to_text, restore_from_text }
 import json { Tree }
+import ./helpers { Outcome }
 
 const blank = ascii_set(" \t\r\n")
 const digits = ascii_set("0123456789")
@@ -75,8 +76,6 @@ fn after_digits(source: [u8]) -> [u8]? {
   count = source.skip(0, digits)
   if count == 0 { none } else { source[count..] }
 }
-
-type Outcome = restored(Tree) | refused(Problems)
 
 fn outcome(value: Str, options: Options) -> Outcome {
   :restored(restore_from_text([("doc", value)], options) catch found { return :refused(found) })

@@ -5,16 +5,10 @@ import flatdoc {
   restore, restore_from_text,
 }
 import json { Tree }
+import ./helpers { parse, problems_of_text }
 
 const bare = Options { bare_text: true }
 const headers = Options { bare_text: true, for_headers: true }
-
-fn parse(source: Str) -> Tree { json.parse(source).tree() }
-
-fn problems_of(pairs: [TextPair], options: Options = bare) -> Problems {
-  _ = restore_from_text(pairs, options) catch found { return found }
-  Problems {}
-}
 
 test "a value that isn't JSON is a text, exactly as it was given" {
   pairs: List<TextPair> = [
@@ -28,7 +22,7 @@ test "a value that isn't JSON is a text, exactly as it was given" {
   ]
   expect restore_from_text(pairs, bare)
     == parse(`{"a":"01234","b":"1.2.3","c":"True","d":"[draft","e":"x","f":[1,2],"g":" x "}`)
-  expect problems_of(pairs, Options {})
+  expect problems_of_text(pairs)
     == Problems { bad_values: ["a", "b", "c", "d", "g"].map(key => BadValue { key }) }
 }
 
@@ -38,16 +32,16 @@ test "a value is read as a text even if that text would be written in quotes" {
 
 test "two values at one place are compared after they're read" {
   expect restore_from_text([("a", "x"), ("a", `"x"`)], bare) == parse(`{"a":"x"}`)
-  expect problems_of([("a", "x"), ("a", each("y", "null"))])
+  expect problems_of_text([("a", "x"), ("a", each("y", "null"))], bare)
     == Problems { contradictions: [Contradiction { place: "a", as_value: ["a", "a"] }] }
 }
 
 test "JSON is still refused for a repeated name, half a surrogate pair or its depth" {
-  expect problems_of([("a", each(`{"k":1,"k":2}`, `"\ud83d"`))])
+  expect problems_of_text([("a", each(`{"k":1,"k":2}`, `"\ud83d"`))], bare)
     == Problems { bad_values: [BadValue { key: "a" }] }
 
   shallow = Options { ..bare, max_value_depth: 1 }
-  expect problems_of([("a", "[[1]]")], shallow)
+  expect problems_of_text([("a", "[[1]]")], shallow)
     == Problems { bad_values: [BadValue { key: "a", fault: :too_deep }] }
   expect restore_from_text([("a", "[[1]")], shallow) == parse(`{"a":"[[1]"}`)
 }

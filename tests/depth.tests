@@ -5,30 +5,22 @@ import flatdoc {
   BadValue, Contradiction, Options, Problems, TextPair, flatten_to_text, restore_from_text,
 }
 import json { Tree }
-
-fn parse(source: Str) -> Tree {
-  json.parse_with(source, json.Options { max_depth: 10_000 }).tree()
-}
+import ./helpers { parse, problems_of_text }
 
 fn too_deep(key: Str) -> BadValue { BadValue { key, fault: :too_deep } }
 
 fn lists(levels: Size) -> Text { "[".repeat(levels) + "]".repeat(levels) }
 
-fn problems_of(pairs: [TextPair], options: Options = Options {}) -> Problems {
-  _ = restore_from_text(pairs, options) catch found { return found }
-  Problems {}
-}
-
 test "a value of too many lists is refused" {
   expect restore_from_text([("a", lists(500))]).json() == `{"a":` + lists(500) + "}"
 
-  found = problems_of([("a", lists(each(5000, 501, 1_000_000)))])
+  found = problems_of_text([("a", lists(each(5000, 501, 1_000_000)))])
   expect found == Problems { bad_values: [too_deep("a")] }
 }
 
 test "a repeated value of too many objects is refused" {
   value = `{"a":`.repeat(3000) + "1" + "}".repeat(3000)
-  found = problems_of([("a", value), ("a", value)])
+  found = problems_of_text([("a", value), ("a", value)])
   expect found == Problems { bad_values: [too_deep("a"), too_deep("a")] }
 }
 
@@ -39,7 +31,8 @@ test "neither its key nor brackets in a text add to a value's depth" {
 }
 
 test "a value that's too deep is reported with the other problems" {
-  found = problems_of([("a", `[{}]`), ("b", "1"), ("b.c", "2")], Options { max_value_depth: 1 })
+  found =
+    problems_of_text([("a", `[{}]`), ("b", "1"), ("b.c", "2")], Options { max_value_depth: 1 })
   expect found == Problems {
     bad_values: [too_deep("a")],
     contradictions: [Contradiction { place: "b", as_value: ["b"], as_object: ["b.c"] }],
@@ -50,9 +43,9 @@ test "a value that's too deep is reported with the other problems" {
 
 test "only JSON can be too deep, whatever else is wrong with it" {
   options = Options { max_value_depth: 1 }
-  expect "{problems_of([("a", each("x", "[[", "[[x]]", "[[]]]"))], options)}"
+  expect "{problems_of_text([("a", each("x", "[[", "[[x]]", "[[]]]"))], options)}"
     == `the value at "a" can't be read as JSON`
-  expect problems_of([("a", each(`["\ud83d",[]]`, `{"x":1,"x":[]}`))], options)
+  expect problems_of_text([("a", each(`["\ud83d",[]]`, `{"x":1,"x":[]}`))], options)
     == Problems { bad_values: [too_deep("a")] }
 }
 
@@ -63,7 +56,7 @@ test "values of every kind get the same report in either order" {
     (each("a", `"a"`, "b"), values[each(0..values.size)]),
   ]
   options = Options { max_value_depth: 1 }
-  expect problems_of(pairs, options) == problems_of(pairs.reversed(), options)
+  expect problems_of_text(pairs, options) == problems_of_text(pairs.reversed(), options)
 }
 
 test "writing text fails at the first value that's too deep" {
@@ -105,7 +98,7 @@ fn check_text_round_trip(document: Tree, options: Options) {
   }
 
   expect flatten_to_text(document, options) fails first
-  expect problems_of(pairs.map(((key, value)) => (copy key, value.json())), options)
+  expect problems_of_text(pairs.map(((key, value)) => (copy key, value.json())), options)
     == Problems { bad_values: refusals.sorted_by(bad => bad.key[..]) }
 }
 
@@ -148,9 +141,9 @@ test "text pairs of any depth and shape get their answer with the default option
   value = shape.around("1", levels)
   other = shape.around("2", levels)
   for key in ["", "[0]".repeat(100), "a" + ".a".repeat(99)] {
-    alone = problems_of([(key, value)])
-    repeated = problems_of([(key, value), (key, value)])
-    different = problems_of([(key, value), (key, other)])
+    alone = problems_of_text([(key, value)])
+    repeated = problems_of_text([(key, value), (key, value)])
+    different = problems_of_text([(key, value), (key, other)])
     if levels <= 500 {
       expect alone.is_empty() and repeated.is_empty()
       expect (different.bad_values.size, different.contradictions.size) == (0, 1)
@@ -169,7 +162,7 @@ test "a damaged value of any depth and shape is refused with the default options
   shape = each(Shape.all)
   levels = each(1, 499, 500, 501, 3000, 10_000, 30_000)
   for damage in ["", "x", "[", "]", "\"", `"\ud83d"`, `{"a":1,"a":2}`] {
-    expect problems_of([("a", shape.around("[0,{damage}]", levels - 1))]).bad_values.size == 1
+    expect problems_of_text([("a", shape.around("[0,{damage}]", levels - 1))]).bad_values.size == 1
   }
 }
 
@@ -184,19 +177,19 @@ test "with bare_text, a damaged value of any depth and shape is a text, but JSON
 
   for refused in [`"\ud83d"`, `{"a":1,"a":2}`] {
     value = shape.around("[0,{refused}]", levels - 1)
-    refusal = problems_of([("", value)])
+    refusal = problems_of_text([("", value)])
     expect restore_from_text([("", value)], options) fails refusal
   }
 }
 
 test "a key of any depth is refused with the default options" {
   key = "a" + each("[0]", "[1]", ".a").repeat(each(100, 3000, 100_000))
-  expect problems_of([(key, "1")]).bad_keys.map(bad => bad.fault) == [:too_deep]
+  expect problems_of_text([(key, "1")]).bad_keys.map(bad => bad.fault) == [:too_deep]
 }
 
 test "many pairs, or a long value, take no more stack than a few" {
   items = List.filled_by(150_000, at => "{at}")
   expect restore_from_text(items.map(item => ("[{item}]", copy item)))
     == restore_from_text([("", "[{items.join(",")}]")])
-  expect "{problems_of(items.map(item => (copy item, copy "x")))}".count(";") == items.size - 1
+  expect "{problems_of_text(items.map(item => (copy item, copy "x")))}".count(";") == items.size - 1
 }

@@ -5,15 +5,9 @@ import flatdoc {
   flatten_to_text, key_bytes, restore_from_text,
 }
 import json { Tree }
+import ./helpers { parse, problems_of_text }
 
 const headers = Options { for_headers: true }
-
-fn parse(source: Str) -> Tree { json.parse(source).tree() }
-
-fn problems_of(pairs: [TextPair], options: Options = headers) -> Problems {
-  _ = restore_from_text(pairs, options) catch found { return found }
-  Problems {}
-}
 
 test "an order comes back from among other headers, in whatever case" {
   order = parse(`{"orderId":7,"items":[{"sku":"A1"}],"city":"Łódź"}`)
@@ -98,7 +92,7 @@ test "keys that differ in case or by a needless escape are one place" {
   expect restore_from_text(pairs, headers).json() == `{"a":1,"A":2,"0":3}`
   expect restore_from_text([("doc.0%31.%C3%A9", "1")], headers).json() == `{"01":{"é":1}}`
 
-  expect problems_of([("Doc.Tag", "1"), ("DOC.TAG", "2")]) == Problems {
+  expect problems_of_text([("Doc.Tag", "1"), ("DOC.TAG", "2")], headers) == Problems {
     contradictions: [Contradiction { place: "doc.tag", as_value: ["DOC.TAG", "Doc.Tag"] }],
   }
 }
@@ -121,13 +115,13 @@ test "a plain underscore is still read as itself, and a report's place has it es
     == `{"user_id":7}`
 
   both = Contradiction { place: "doc.user%5fid", as_value: ["doc.user%5fid", "doc.user_id"] }
-  expect problems_of([("doc.user_id", "7"), ("doc.user%5fid", "8")])
+  expect problems_of_text([("doc.user_id", "7"), ("doc.user%5fid", "8")], headers)
     == Problems { contradictions: [both] }
 }
 
 fn expect_bad_keys(keys: [Str], fault: KeyFault, needs_percent: Bool = false) {
   for key in keys {
-    expect problems_of([(key, "1")])
+    expect problems_of_text([(key, "1")], headers)
       == Problems { bad_keys: [BadKey { key, fault, needs_percent }] }
   }
 }
@@ -143,11 +137,11 @@ test "a misspelled key of mine is refused, with its fault" {
   expect_bad_keys(["doc.a.01"], :bad_index)
   expect_bad_keys(["doc.99999999999999999999"], :huge_index)
   expect_bad_keys(["doc" + ".a".repeat(101)], :too_deep)
-  expect problems_of([("doc" + ".a".repeat(100), "1")]).is_empty()
+  expect problems_of_text([("doc" + ".a".repeat(100), "1")], headers).is_empty()
 }
 
 test "a message says what's wrong with a header's key" {
-  expect "{problems_of([("doc.%FF", "1"), ("doc.a%", "1"), ("doc.a[0]", "1")])}"
+  expect "{problems_of_text([("doc.%FF", "1"), ("doc.a%", "1"), ("doc.a[0]", "1")], headers)}"
     == `the key "doc.%FF" has escapes that don't make UTF-8; `
       + `the key "doc.a%" has a % without two hex digits after it; `
       + `the key "doc.a[0]" has a character that has to be escaped in a header`
@@ -156,19 +150,19 @@ test "a message says what's wrong with a header's key" {
 test "the message for an empty name says how it's written, with headers or without" {
   pairs: List<TextPair> = [("doc..a", "1")]
   bare_text = each(false, true)
-  expect "{problems_of(pairs, Options { ..headers, bare_text })}"
+  expect "{problems_of_text(pairs, Options { ..headers, bare_text })}"
     == `the key "doc..a" has an empty name, which has to be written %`
-  expect "{problems_of(pairs, Options { prefix: each("", "doc"), bare_text })}"
+  expect "{problems_of_text(pairs, Options { prefix: each("", "doc"), bare_text })}"
     == `the key "doc..a" has an empty name that isn't in quotes`
 }
 
 test "a huge index in a header is refused as a gap" {
   gap = Gap { place: "doc.a", last_index: 4_000_000_000, first_missing: 0, missing: 4_000_000_000 }
-  expect problems_of([("doc.a.4000000000", "1")]) == Problems { gaps: [gap] }
+  expect problems_of_text([("doc.a.4000000000", "1")], headers) == Problems { gaps: [gap] }
 }
 
 test "a report has each key as it was given, and each place as flattening spells it" {
-  expect problems_of([("DOC.%4A%61.1", "x")]) == Problems {
+  expect problems_of_text([("DOC.%4A%61.1", "x")], headers) == Problems {
     bad_values: [BadValue { key: "DOC.%4A%61.1" }],
     gaps: [Gap { place: "doc.%4aa", last_index: 1, first_missing: 0, missing: 1 }],
   }
@@ -214,7 +208,7 @@ test "every short step is read or refused as a plain decoder says" {
     if document_of(step) is some(document) {
       expect restore_from_text(pairs, options) == document
     } else {
-      expect problems_of(pairs, options).bad_keys.size == 1
+      expect problems_of_text(pairs, options).bad_keys.size == 1
     }
   }
 }

@@ -2,8 +2,7 @@
 
 import flatdoc { IndexStyle, Options, flatten, key_bytes }
 import json { Tree }
-
-fn parse(source: Str) -> Tree { json.parse(source).tree() }
+import ./helpers { parse }
 
 fn zeros(count: Size) -> Tree { :list(List.filled(count, json.from_int(0))) }
 

@@ -3,6 +3,7 @@
 
 import flatdoc { Contradiction, Gap, Options, Pair, Problems, TextPair }
 import json { Tree }
+import ./helpers { Outcome, parse }
 
 table Part | word: Str | index: Int? {
   a        | "a"       | none
@@ -37,9 +38,7 @@ fn Fact.cut_at(self, reports: [Contradiction]) -> Fact {
   Fact { path: @path[..depth_of(report.place)], leaf: @leaf }
 }
 
-fn Fact.pair(self) -> Pair {
-  (@key(), Tree.read_json(@leaf.source) else panic("a leaf's JSON is invalid"))
-}
+fn Fact.pair(self) -> Pair { (@key(), parse(@leaf.source)) }
 
 fn contradict(x: Fact, y: Fact) -> Bool {
   for at in 0..min(x.path.size, y.path.size) {
@@ -81,8 +80,6 @@ fn json_at(tree: Tree, path: [Part]) -> Text? {
   :list(items) = tree else return none
   json_at(try items.get(index), path[1..])
 }
-
-type Outcome = restored(Tree) | refused(Problems)
 
 fn outcome(facts: [Fact], max_missing_items: Size) -> Outcome {
   options = Options { index_style: :separated, max_missing_items }

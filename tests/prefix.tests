@@ -5,10 +5,9 @@ import flatdoc {
   flatten_to_text, key_bytes, restore, restore_from_text,
 }
 import json { Tree }
+import ./helpers { parse }
 
 const app = Options { prefix: "app" }
-
-fn parse(source: Str) -> Tree { json.parse(source).tree() }
 
 fn check_pairs(source: Str, pairs: [TextPair], size: Size) {
   options = Options { prefix: "svc.web", max_depth: 1 }

@@ -1,0 +1,25 @@
+// What several files of tests share. Options that are left out are the package's defaults.
+
+import flatdoc { Options, Pair, Problems, TextPair, restore, restore_from_text }
+import json { Tree }
+
+pub fn parse(source: Str) -> Tree {
+  json.parse_with(source, json.Options { max_depth: 10_000 }).tree() catch _ {
+    panic("the test's JSON is invalid")
+  }
+}
+
+// What `restore` reports, which is empty if it accepts the pairs.
+pub fn problems_of(pairs: [Pair], options: Options = Options {}) -> Problems {
+  _ = restore(pairs, options) catch found { return found }
+  Problems {}
+}
+
+// The same for `restore_from_text`.
+pub fn problems_of_text(pairs: [TextPair], options: Options = Options {}) -> Problems {
+  _ = restore_from_text(pairs, options) catch found { return found }
+  Problems {}
+}
+
+// How restoring ended, as a value that can be compared.
+pub type Outcome = restored(Tree) | refused(Problems)
