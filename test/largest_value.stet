@@ -1,5 +1,4 @@
-// The largest value that headers can carry comes back, and one more byte is refused, though it's
-// only a sixth of the limit before it's escaped. The limit on a bare text is as exact.
+// The limit of 1 GiB on a text value is exact to the byte, however the value is written.
 
 import flatdoc { BadValue, Options, Problems }
 import json { Tree }
@@ -7,25 +6,55 @@ import json { Tree }
 const headers = Options { for_headers: true }
 const bare = Options { prefix: "doc", bare_text: true }
 
-// A text whose JSON has this size once it's escaped.
-fn text_of_size(size: Size) -> Tree {
+fn main() {
+  check_escaped()
+  check_bare()
+  for bare_text in [false, true] { check_marked(Options { bare_text }) }
+}
+
+// The largest value that headers can carry is only a sixth of the limit before it's escaped.
+fn check_escaped() {
+  check_largest(text_of_escaped_size(json.max_size), headers)
+  check_not_written(text_of_escaped_size(json.max_size + 1), headers)
+}
+
+fn text_of_escaped_size(size: Size) -> Tree {
   :text("\u{7f}".repeat((size - 2) / 6) + "a".repeat((size - 2) % 6))
 }
 
-fn check_largest() {
-  document = text_of_size(json.max_size)
-  pairs = flatdoc.flatten_to_text(document, headers)
-  if pairs[0].1.size != json.max_size { panic("the value isn't the largest") }
-  if flatdoc.restore_from_text(pairs, headers) != document { panic("the value didn't come back") }
+fn check_bare() {
+  // As JSON, this text would be twice the limit.
+  check_largest(:text(`\`.repeat(json.max_size)), bare)
+
+  for start in ["", "\u{feff}"] {
+    filling = json.max_size + 1 - start.size
+    check_not_written(:text(start + "a".repeat(filling)), bare)
+    check_not_read("doc", start + "a".repeat(filling), bare)
+  }
+
+  // This would fit if it were bare, but it has to keep its quotes.
+  check_not_written(:text("1".repeat(json.max_size - 1)), bare)
 }
 
-// As JSON, this text would be twice the limit.
-fn check_largest_bare() {
-  pairs = flatdoc.flatten_to_text(:text(`\`.repeat(json.max_size)), bare)
-  if pairs[0].1.size != json.max_size { panic("the bare text isn't the largest") }
-  if flatdoc.restore_from_text(pairs, bare) != :text(`\`.repeat(json.max_size)) {
-    panic("the bare text didn't come back")
+// A byte-order mark before a value counts towards the limit.
+fn check_marked(options: Options) {
+  // With its mark and its quotes, a text of this many letters is exactly 1 GiB.
+  too_many = 1_073_741_819
+  check_not_read("a", marked_letters(too_many), options)
+  check_not_read("a", marked_letters(too_many + 2), options)
+
+  document = flatdoc.restore_from_text([("a", marked_letters(too_many - 1))], options)
+  if document != json.from_members([("a", :text("a".repeat(too_many - 1)))]) {
+    panic("the largest value wasn't restored")
   }
+}
+
+fn marked_letters(count: Size) -> Text { "\u{feff}\"" + "a".repeat(count) + "\"" }
+
+fn check_largest(document: Tree, options: Options) {
+  pairs = flatdoc.flatten_to_text(document, options)
+  if pairs[0].1.size != json.max_size { panic("the value isn't the largest") }
+  if flatdoc.restore_from_text(pairs, options) != document { panic("the value didn't come back") }
 }
 
 fn check_not_written(document: Tree, options: Options) {
@@ -37,26 +66,11 @@ fn check_not_written(document: Tree, options: Options) {
   panic("a value was written that can't be read back")
 }
 
-fn check_not_read(take value: Text) {
-  _ = flatdoc.restore_from_text([("doc", value)], bare) catch found {
-    if found == (Problems { bad_values: [BadValue { key: "doc" }] }) { return }
+fn check_not_read(key: Str, take value: Text, options: Options) {
+  _ = flatdoc.restore_from_text([(key, value)], options) catch found {
+    if found == (Problems { bad_values: [BadValue { key, fault: :unreadable }] }) { return }
     fail found
   }
 
   panic("a value was read that's over the limit")
-}
-
-fn main() {
-  check_largest()
-  check_not_written(text_of_size(json.max_size + 1), headers)
-
-  check_largest_bare()
-  for start in ["", "\u{feff}"] {
-    filling = json.max_size + 1 - start.size
-    check_not_written(:text(start + "a".repeat(filling)), bare)
-    check_not_read(start + "a".repeat(filling))
-  }
-
-  // This would fit if it were bare, but it has to keep its quotes.
-  check_not_written(:text("1".repeat(json.max_size - 1)), bare)
 }
