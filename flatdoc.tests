@@ -1,4 +1,4 @@
-import ./tests/helpers { parse, problems_of }
+import ./tests/helpers { expect_problems, message_for, pairs_of, parse, problems_of }
 
 fn flat_lines(source: Str, options: Options = Options {}) -> List<Text> {
   flatten(parse(source), options).map(((key, value)) => "{key}={value.json()}")
@@ -28,20 +28,6 @@ test "what lies below the depth limit stays together" {
   expect flat_lines(source, Options { max_depth: 1 }) == [`a={"b":[1]}`, "c=2"]
   expect flat_lines(source, Options { max_depth: 2 }) == ["a.b=[1]", "c=2"]
   expect flat_lines(source, Options { max_depth: 3 }) == ["a.b[0]=1", "c=2"]
-}
-
-// Makes pairs from lines such as `a.b=1`.
-fn pairs_of(lines: [Str]) -> List<Pair> {
-  lines.map(line => {
-    (key, value) = line.cut('=')
-    (copy key, parse(value else panic("the test's line has no =")))
-  })
-}
-
-// Expects the same report for these lines in both directions.
-fn expect_problems(lines: [Str], expected: Problems, options: Options = Options {}) {
-  expect problems_of(pairs_of(lines), options) == expected
-  expect problems_of(pairs_of(lines).reversed(), options) == expected
 }
 
 test "pairs are restored in any order" {
@@ -80,97 +66,6 @@ test "any document comes back as it was" (sample: json.Sample, options: Options)
   expect restore(flatten(sample.tree(), options), options) == sample.tree()
 }
 
-test "a place can't be both a value and a container" {
-  value = each("a=1", "a=null", "a=[]", `a={}`)
-  as_object = Contradiction { place: "a", as_value: ["a"], as_object: ["a.b", "a.c.d"] }
-  expect_problems(["a.c.d=1", value, "b=1", "a.b=1"], Problems { contradictions: [as_object] })
-
-  as_list = Contradiction { place: "a", as_value: ["a"], as_list: ["a[0]"] }
-  expect_problems([value, "a[0]=1"], Problems { contradictions: [as_list] })
-}
-
-test "a place can't be both a list and an object" {
-  both = Contradiction { place: "", as_list: ["[0]"], as_object: ["0"] }
-  expect_problems(["[0]=1", "0=1"], Problems { contradictions: [both] })
-}
-
-test "a place can't have two values, however its key is spelled" {
-  both = Contradiction { place: "a", as_value: [`"a"`, "a"] }
-  expect_problems(["a=1", `"a"=2`], Problems { contradictions: [both] })
-  expect restore(pairs_of(["a=1", `"a"=1`, "a=1"])).json() == `{"a":1}`
-}
-
-test "contradictions inside one another are reported as one" {
-  outer = Contradiction { place: "a", as_value: ["a"], as_object: ["a.b", "a.b.c"] }
-  expect_problems(["a.b=1", "a=1", "a.b.c=1"], Problems { contradictions: [outer] })
-}
-
-test "a huge index is refused" {
-  last_index = each(4_000_000_000, 1 << 56)
-  gap = Gap { place: "a", last_index, first_missing: 1, missing: last_index - 1 }
-  options = Options { max_missing_items: each(0, 1000, 1 << 40, 1 << 56) }
-  expect_problems(["a[0]=1", "a[{last_index}]=1"], Problems { gaps: [gap] }, options)
-}
-
-test "no option allows over 10,000,000 missing items" {
-  options = Options { max_missing_items: 1 << 40 }
-  expect restore(pairs_of(["a[10000000]=1"]), options).list_at("a")?.size == 10_000_001
-  expect problems_of(pairs_of(["a[10000000]=1", "b[1]=1"]), options).gaps.size == 2
-  expect "{problems_of(pairs_of(["a[10000001]=1"]), options)}"
-    == `"a" has index 10000001 but lacks 10,000,001 items before it, starting at 0 `
-      + "(too many for max_missing_items)"
-}
-
-test "missing items become null, up to a limit that all lists share" {
-  lines = ["a[2]=1", "b[0][1]=2"]
-  expect restore(pairs_of(lines), Options { max_missing_items: 3 }).json()
-    == `{"a":[null,null,1],"b":[[null,2]]}`
-
-  gaps: List<Gap> = [
-    Gap { place: "a", last_index: 2, first_missing: 0, missing: 2 },
-    Gap { place: "b[0]", last_index: 1, first_missing: 0, missing: 1 },
-  ]
-  expect_problems(lines, Problems { gaps }, Options { max_missing_items: each(0, 1, 2) })
-}
-
-test "a list that the limit covers is reported with one that it doesn't" {
-  gaps: List<Gap> = [
-    Gap { place: "a", last_index: 10_000_000, first_missing: 0, missing: 10_000_000 },
-    Gap { place: "b", last_index: 4_000_000_000, first_missing: 0, missing: 4_000_000_000 },
-  ]
-  options = Options { max_missing_items: 10_000_000 }
-  expect_problems(["a[10000000]=1", "b[4000000000]=1"], Problems { gaps }, options)
-}
-
-test "gaps inside one another are reported as one" {
-  lines = ["a[1].b[2]=1", "a[2][0][5]=1"]
-  outer = Gap { place: "a", last_index: 2, first_missing: 0, missing: 1, missing_inside: 7 }
-  expect_problems(lines, Problems { gaps: [outer] }, Options { max_missing_items: each(0, 7) })
-  expect restore(pairs_of(lines), Options { max_missing_items: 8 }) succeeds
-  expect message_for(lines)
-    == `"a" has index 2 but lacks 1 item before it, starting at 0, `
-      + "and 7 more in lists inside it (see max_missing_items)"
-}
-
-test "the count of missing items can't overflow" {
-  key = "[{1 << 56}]".repeat(200)
-  all = 1 << 56
-  outer = Gap { place: "", last_index: all, first_missing: 0, missing: all, missing_inside: all }
-  expect_problems(["{key}=1"], Problems { gaps: [outer] }, Options { max_depth: 200 })
-}
-
-test "a key with a gap at every level is reported once" {
-  (name, levels) = each(("", 10_000), ("n".repeat(1_000_000), 99))
-  found = problems_of([(name + "[1]".repeat(levels), :null)], Options {
-    max_depth: levels + name.size.sign(),
-  })
-
-  expect found.gaps == [
-    Gap { place: name, last_index: 1, first_missing: 0, missing: 1, missing_inside: levels - 1 },
-  ]
-  expect "{found}".size < name.size + 200
-}
-
 test "a message stays in proportion, however many levels are contradicted" {
   name = "n".repeat(10_000)
   step = each("[1]", ".a")
@@ -198,8 +93,6 @@ test "problems of every kind are reported at once" {
     },
   )
 }
-
-fn message_for(lines: [Str]) -> Text { "{problems_of(pairs_of(lines))}" }
 
 test "a message names the keys at fault" {
   expect message_for(["a=1", "a.b=1", "a.c=1", "a[0]=1"])

@@ -23,3 +23,19 @@ pub fn problems_of_text(pairs: [TextPair], options: Options = Options {}) -> Pro
 
 // How restoring ended, as a value that can be compared.
 pub type Outcome = restored(Tree) | refused(Problems)
+
+// Makes pairs from lines such as `a.b=1`.
+pub fn pairs_of(lines: [Str]) -> List<Pair> {
+  lines.map(line => {
+    (key, value) = line.cut('=')
+    (copy key, parse(value else panic("the test's line has no =")))
+  })
+}
+
+// Expects the same report for these lines in both directions.
+pub fn expect_problems(lines: [Str], expected: Problems, options: Options = Options {}) {
+  expect problems_of(pairs_of(lines), options) == expected
+  expect problems_of(pairs_of(lines).reversed(), options) == expected
+}
+
+pub fn message_for(lines: [Str]) -> Text { "{problems_of(pairs_of(lines))}" }
