@@ -1,7 +1,8 @@
-// Keys come from outside, and messages go to logs and terminals.
+// What a refusal says. Keys come from outside, and messages go to logs and terminals.
 
-import flatdoc { BadValue, TextPair }
-import json
+import flatdoc { BadKey, BadValue, Contradiction, Gap, Problems, TextPair }
+import json { Tree }
+import ./helpers { expect_problems, message_for, problems_of }
 
 fn plane_of_unicode(plane: Int) -> Text {
   var text = ""
@@ -13,6 +14,48 @@ fn plane_of_unicode(plane: Int) -> Text {
 }
 
 fn is_safe(message: Str) -> Bool { not message.chars.any(char => char.is_unsafe_to_print()) }
+
+test "problems of every kind are reported at once" {
+  expect_problems(
+    ["z[1]=1", "y[=1", "x=1", "x=2", "z[2].a=1", "z[2].a.b=1", "a..b=1", "b[3]=1"],
+    Problems {
+      bad_keys: [
+        BadKey { key: "a..b", fault: :empty_name },
+        BadKey { key: "y[", fault: :unclosed_bracket },
+      ],
+      contradictions: [
+        Contradiction { place: "x", as_value: ["x", "x"] },
+        Contradiction { place: "z[2].a", as_value: ["z[2].a"], as_object: ["z[2].a.b"] },
+      ],
+      gaps: [
+        Gap { place: "b", last_index: 3, first_missing: 0, missing: 3 },
+        Gap { place: "z", last_index: 2, first_missing: 0, missing: 1 },
+      ],
+    },
+  )
+}
+
+test "a message names the keys at fault" {
+  expect message_for(["a=1", "a.b=1", "a.c=1", "a[0]=1"])
+    == `"a" is a value in "a" but a list in "a[0]" but an object in "a.b", "a.c"`
+  expect message_for(["=1", "=2"]) == `the document is given different values by "", ""`
+  expect message_for(["a[2]=1", "a[0]=1", "\n[=1"])
+    == `the key "\n[" has a bracket that's never closed; `
+      + `"a" has index 2 but lacks 1 item before it, starting at 1 (see max_missing_items)`
+}
+
+test "a message stays in proportion, however many levels are contradicted" {
+  name = "n".repeat(10_000)
+  step = each("[1]", ".a")
+  pairs = List.filled_by(99, levels => (name + step.repeat(levels), Tree.null))
+  size = "{problems_of(pairs)}".size
+  expect name.size < size <= 2 * pairs.sum(pair => pair.0.size)
+}
+
+test "a key can't break a message's line, or send a command to a terminal" {
+  expect message_for(["a\u{2028}b\u{85}c\u{9b}2J\u{202e}é[=1"])
+    == `the key "a\u2028b\u0085c\u009b2J\u202eé[" has a bracket that's never closed`
+}
 
 test "a message is safe to print, whatever characters its keys have" {
   name = plane_of_unicode(each(0..=16))

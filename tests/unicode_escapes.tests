@@ -1,7 +1,7 @@
 // Reads JSON strings as another language might have written them. What one means is a list of
 // UTF-16 units, and not every such list is a Text.
 
-import flatdoc { BadValue, Problems, restore_from_text }
+import flatdoc { BadValue, Problems, TextPair, restore_from_text }
 import json { Tree }
 
 // A part of a JSON string, and the units that it stands for.
@@ -53,4 +53,11 @@ test "a string comes back exactly, and is refused only if no Text can hold it" {
       }
     }
   }
+}
+
+test "half a surrogate pair is refused, and not replaced" {
+  count = each(1, 2)
+  pairs: List<TextPair> = [("id", `"x\ud83d"`), ("id", `"x\ud83e"`)]
+  expected = Problems { bad_values: List.filled(count, BadValue { key: "id" }) }
+  expect restore_from_text(pairs[..count]) fails expected
 }
