@@ -1,5 +1,5 @@
 // Deep text values. test/small_stacks.sh runs this file as JavaScript and as Wasm too, so a test
-// that needs a native stack belongs in flatdoc.tests.
+// that needs a native stack belongs in native_depth.tests.
 
 import flatdoc {
   BadValue, Contradiction, Options, Problems, TextPair, flatten_to_text, restore_from_text,
