@@ -173,11 +173,6 @@ test "only a dot follows the prefix in a key of mine" {
   expect restore_from_text([(key, "x")], Options { ..headers, separator: "/" }).json() == `{}`
 }
 
-test "a long escaped name over many items is measured, though its keys would fill the memory" {
-  zeros = Tree.list(List.filled(100_000, json.from_int(0)))
-  expect key_bytes(json.from_members([("X".repeat(200_000), zeros)]), headers) == 60_000_988_890
-}
-
 // The document whose one key has this step after its prefix, or none if that's a bad key. This
 // decodes with std's function, and not the package's.
 fn document_of(step: Str) -> Tree? {

@@ -41,8 +41,14 @@ test "awkward names are measured exactly" {
   check(:list([document, zeros(0)]), options)
 }
 
-test "a long name over many items is measured, though its keys would fill the memory" {
-  expect key_bytes(json.from_members([("x".repeat(200_000), zeros(100_000))])) == 20_000_688_890
+test "a long name or prefix over many items is measured, though its keys would fill the memory" {
+  long = "x".repeat(200_000)
+  items = zeros(100_000)
+  expect key_bytes(json.from_members([(long, items)])) == 20_000_688_890
+  expect key_bytes(items, Options { prefix: long }) == 20_000_688_890
+
+  capitals = json.from_members([(long.upper_ascii(), items)])
+  expect key_bytes(capitals, Options { for_headers: true }) == 60_000_988_890
 }
 
 test "a long separator before many names is measured without being copied for each" {

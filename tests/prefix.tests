@@ -135,8 +135,3 @@ test "a document comes back under an awkward prefix, beside keys that nearly hav
     expect restore_from_text(pairs, options).json() == source
   }
 }
-
-test "a long prefix over many items is measured, though its keys would fill the memory" {
-  document = Tree.list(List.filled(100_000, json.from_int(0)))
-  expect key_bytes(document, Options { prefix: "x".repeat(200_000) }) == 20_000_688_890
-}
