@@ -30,6 +30,20 @@ test "a value is read as a text even if that text would be written in quotes" {
   expect restore_from_text([("a", " x "), ("b", "x\ny")], bare) == parse(`{"a":" x ","b":"x\ny"}`)
 }
 
+test "a value that's written by hand is JSON if it can be, whatever was meant" {
+  pairs: List<TextPair> = [("v", "1.10"), ("t", `"C:\temp"`), ("p", `"C:\Program Files"`)]
+  expect restore_from_text(pairs, bare).json()
+    == `{"v":1.10,"t":"C:\temp","p":"\"C:\\Program Files\""}`
+  expect restore_from_text([("", "1234e56")], bare) is :number(_)
+}
+
+test "two headers that a proxy joined are read as one text" {
+  expect restore_from_text([("doc.a", "paid, refunded")], headers).json()
+    == `{"a":"paid, refunded"}`
+  expect problems_of_text([("doc.a", `"paid", "refunded"`)], Options { for_headers: true })
+    == Problems { bad_values: [BadValue { key: "doc.a" }] }
+}
+
 test "two values at one place are compared after they're read" {
   expect restore_from_text([("a", "x"), ("a", `"x"`)], bare) == parse(`{"a":"x"}`)
   expect problems_of_text([("a", "x"), ("a", each("y", "null"))], bare)
@@ -129,6 +143,12 @@ test "a text with a space at either end keeps its quotes, with headers or withou
     ],
     options,
   )
+}
+
+test "a text that begins with a no-break space is bare, except in a header" {
+  document = parse(`{"a":"\u00a0x"}`)
+  expect_trip(document, [("a", "\u{a0}x")])
+  expect_trip(document, [("doc.a", `"\u00a0x"`)], headers)
 }
 
 test "in a header, only a text of printable ASCII is bare" {

@@ -1,7 +1,7 @@
 // Lists whose indexes skip items, which is how a huge index is refused.
 
-import flatdoc { Gap, Options, Problems, restore }
-import ./helpers { expect_problems, message_for, pairs_of, problems_of }
+import flatdoc { BadKey, Gap, Options, Problems, restore }
+import ./helpers { expect_problems, message_for, pairs_of, problems_of, problems_of_text }
 
 test "a huge index is refused" {
   last_index = each(4_000_000_000, 1 << 56)
@@ -67,4 +67,11 @@ test "a key with a gap at every level is reported once" {
     Gap { place: name, last_index: 1, first_missing: 0, missing: 1, missing_inside: levels - 1 },
   ]
   expect "{found}".size < name.size + 200
+}
+
+test "a key that can't be read gives no item, so its list has a gap too" {
+  expect problems_of_text([("a[0]", "0"), ("a[01]", "1"), ("a[2]", "2")]) == Problems {
+    bad_keys: [BadKey { key: "a[01]", fault: :bad_index }],
+    gaps: [Gap { place: "a", last_index: 2, first_missing: 1, missing: 1 }],
+  }
 }

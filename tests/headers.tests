@@ -119,6 +119,14 @@ test "a plain underscore is still read as itself, and a report's place has it es
     == Problems { contradictions: [both] }
 }
 
+test "a gap below a plain underscore is reported with it escaped, or filled if that's allowed" {
+  pairs: List<TextPair> = [("DOC.A_B.2", "1")]
+  gap = Gap { place: "doc.a%5fb", last_index: 2, first_missing: 0, missing: 2 }
+  expect problems_of_text(pairs, headers) == Problems { gaps: [gap] }
+  expect restore_from_text(pairs, Options { ..headers, max_missing_items: 2 }).json()
+    == `{"a_b":[null,null,1]}`
+}
+
 fn expect_bad_keys(keys: [Str], fault: KeyFault, needs_percent: Bool = false) {
   for key in keys {
     expect problems_of_text([(key, "1")], headers)

@@ -5,7 +5,7 @@ import flatdoc {
   flatten_to_text, key_bytes, restore, restore_from_text,
 }
 import json { Tree }
-import ./helpers { parse }
+import ./helpers { parse, problems_of_text }
 
 const app = Options { prefix: "app" }
 
@@ -35,6 +35,11 @@ test "pairs that aren't under the prefix are skipped" {
   expect restore_from_text(pairs, app).json() == `{"port":80}`
   expect restore_from_text(pairs[1..], app).json() == `{}`
   expect restore(pairs.map(pair => (pair.0, Tree.null)), app).json() == `{"port":null}`
+}
+
+test "a byte-order mark before a key hides it from the prefix" {
+  pairs: List<TextPair> = [("\u{feff}app.host", "1"), ("app.port", "2")]
+  expect restore_from_text(pairs, app).json() == `{"port":2}`
 }
 
 test "a bracket follows the prefix only in the brackets style" {
@@ -79,6 +84,16 @@ test "a prefix may end in the separator" {
   expect flatten_to_text(parse("7"), dotted) == [("app", "7")]
 }
 
+test "a prefix that ends in the separator also takes the key that lacks that separator" {
+  options = Options { prefix: "APP_", separator: "_" }
+  expect restore_from_text([("APP", "7")], options).json() == "7"
+
+  found = problems_of_text([("APP", "7"), ("APP_PORT", "80")], options)
+  whole = Contradiction { place: "APP", as_value: ["APP"], as_object: ["APP_PORT"] }
+  expect found == Problems { contradictions: [whole] }
+  expect "{found}" == `"APP" is a value in "APP" but an object in "APP_PORT"`
+}
+
 test "in headers, the separator that a prefix may end in is always a dot" {
   (prefix, key) = each(("X-Order.", "x-order.id"), ("X-Order/", "x-order%2f.id"))
   expect flatten_to_text(parse(`{"id":7}`), Options { prefix, separator: "/", for_headers: true })
@@ -98,6 +113,12 @@ test "a prefix that's only the separator, or that ends in a part of it, stays as
     == [("..a", "1")]
   expect flatten_to_text(document, Options { prefix: "app_", separator: "__" })
     == [("app___a", "1")]
+  expect restore_from_text([(".a", "1"), ("..b", "2")], Options { prefix: "." }).json() == `{"b":2}`
+}
+
+test "a prefix takes the keys of one that only adds a part of the separator" {
+  options = Options { ..app, separator: "__" }
+  expect restore_from_text([("app___x", "1")], options).json() == `{"_x":1}`
 }
 
 type Stem = Text where not it.is_empty()
