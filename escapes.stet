@@ -1,10 +1,11 @@
-// Spells names and values with only the characters that a message header keeps.
+// Spells names and prefixes with only the characters that a message header's name keeps.
 //
 // A name's capitals are escaped too, since a header's name may come back in any case: `orderId` is
 // written as `order%49d`. So are its underscores, since some servers treat `_` and `-` as one.
 
 part proofs/escapes
 
+import ./hex { add_hex }
 import ./keys { KeyFault }
 
 // Unlike a name, a prefix is never read back, so it can lose its capitals, and keep its dots and
@@ -46,17 +47,6 @@ fn add_escape(edit key: Text, byte: u8) {
 
   key.push('%')
   add_hex(edit key, byte)
-}
-
-fn add_hex(edit text: Text, byte: u8) {
-  text.push(hex_digit(byte / 16))
-  text.push(hex_digit(byte % 16))
-}
-
-fn hex_digit(value: u8) -> Ascii {
-  require value < 16
-
-  if value < 10 { '0' + value } else { 'a' + (value - 10) }
 }
 
 fn is_written_plainly(byte: u8) -> Bool { byte is 'a'..='z' | '0'..='9' | '-' }
@@ -103,42 +93,4 @@ fn read_escape(word: [u8], at: Size) -> u8? {
   high = try (try word.get(at + 1)).to_digit(16)
   low = try (try word.get(at + 2)).to_digit(16)
   u8(16 * high + low)
-}
-
-// Returns the same JSON in printable ASCII, or none if that takes more than `max_size` bytes. The
-// source mustn't have tabs or line breaks between its values, since only strings can hold escapes.
-pub fn printable_json(source: Str, max_size: Size) -> Text? {
-  claim if result is some(written) { is_printable(written) and written.size <= max_size }
-  claim if result is some(written) and has_no_outer_spaces(source) { has_no_outer_spaces(written) }
-
-  var text = ""
-  for char in source.chars {
-    invariant _rest.size <= source.size and _rest.bytes == source.bytes[source.size - _rest.size..]
-    invariant text.is_empty() == (_rest.size == source.size)
-    invariant if text.bytes.first() == ' ' { source.bytes.first() == ' ' }
-    invariant if _rest.is_empty() and text.bytes.last() == ' ' { source.bytes.last() == ' ' }
-
-    if char is ' '..='~' { text.push(u8(Int(char))) } else { add_json_escape(edit text, char) }
-    if text.size > max_size { return none }
-  }
-
-  text
-}
-
-// JSON escapes UTF-16 units, so a character above U+FFFF takes a surrogate pair.
-pub fn add_json_escape(edit text: Text, char: Char) {
-  claim (old text.bytes).is_prefix_of(text.bytes) and text.size > old text.size
-  claim text.bytes[old text.size] == '\\' and text.bytes.last() != ' '
-
-  code = Int(char)
-  if code <= 0xffff { return add_unit(edit text, u16(code)) }
-
-  add_unit(edit text, u16(0xd800 + (code - 0x10000) / 0x400))
-  add_unit(edit text, u16(0xdc00 + code % 0x400))
-}
-
-fn add_unit(edit text: Text, unit: u16) {
-  text.add(`\u`)
-  add_hex(edit text, u8(unit / 256))
-  add_hex(edit text, u8(unit % 256))
 }

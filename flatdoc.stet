@@ -6,7 +6,6 @@ pub module
 must only panic explicitly
 
 import json { Tree }
-import ./escapes { has_no_controls, has_no_outer_spaces, is_printable }
 import ./flattening { are_pairs_of, key_bytes_of, leaves_of }
 import ./groups { is_consistent }
 import ./keys { has_no_underscore_after_prefix, is_header_key }
@@ -14,6 +13,7 @@ import ./nesting { entries_of, is_acceptable, is_nesting }
 import ./options as settings
 import ./problems
 import ./survey { are_reported, size_of_gaps, size_of_keys }
+import ./values { is_printable }
 
 pub type Options = settings.Options
 pub type Separator = settings.Separator
@@ -24,7 +24,7 @@ pub type Problems = problems.Problems
 pub type BadKey = problems.BadKey
 pub type KeyFault = keys.KeyFault
 pub type BadValue = problems.BadValue
-pub type ValueFault = problems.ValueFault
+pub type ValueFault = values.ValueFault
 pub type Contradiction = problems.Contradiction
 pub type Gap = problems.Gap
 
@@ -111,7 +111,7 @@ pub fn flatten_to_text(document: Tree, options: Options = Options {}) -> List<Te
 
   var pairs = List<TextPair>()
   for (key, value) in take flatten(document, options) {
-    text = write_value(value, options) catch fault { fail BadValue { key, fault } }
+    text = values.write_value(value, options) catch fault { fail BadValue { key, fault } }
     pairs.push((key, text))
   }
 
@@ -137,7 +137,7 @@ pub fn restore_from_text(pairs: [TextPair], options: Options = Options {}) -> Tr
 
     if not keys.is_under(key, root, options) { continue }
 
-    value = read_value(text, options) catch fault {
+    value = values.read_value(text, options) catch fault {
       bad_values.push(BadValue { key, fault })
       Tree.null  // No document is returned now, but the key still has to be checked.
     }
@@ -146,71 +146,4 @@ pub fn restore_from_text(pairs: [TextPair], options: Options = Options {}) -> Tr
   }
 
   nesting.restore(parsed, options, bad_values)
-}
-
-internal fn write_value(value: Tree, options: Options) -> Text fails ValueFault {
-  claim if succeeds and options.for_headers { is_printable(result) }
-
-  // Whatever the options, no text can end its line and begin another setting, or be trimmed.
-  claim if succeeds and value is :text(_) { has_no_controls(result) }
-  claim if succeeds and value is :text(_) { has_no_outer_spaces(result) }
-
-  if options.bare_text and value is :text(text) and can_go_bare(text, options) { return text }
-
-  if not value.is_within(json.max_size, options.max_value_depth) {
-    fail if is_deeper(value, options.max_value_depth) { :too_deep } else { :unreadable }
-  }
-
-  if not options.for_headers { return value.json() }
-
-  escapes.printable_json(value.json(), json.max_size) else fail :unreadable
-}
-
-fn can_go_bare(text: Str, options: Options) -> Bool {
-  if text.size > json.max_size { return false }
-
-  // In a file of lines, what follows a line break would be another setting.
-  if text.bytes.any(byte => byte < ' ') { return false }
-  if options.for_headers and text.bytes.any(byte => byte > '~') { return false }
-
-  // HTTP and many readers of settings trim a value.
-  if text.starts_with(" ") or text.ends_with(" ") { return false }
-
-  // A text that's JSON itself would come back as some other value, or be refused.
-  _ = parse_value(text, options) catch error { return error.cause is :not_json }
-  false
-}
-
-// This stops after `levels`, so a deeper value takes no more stack.
-fn is_deeper(value: Tree, levels: Size) -> Bool {
-  inner: [Tree] = match value {
-    :list(items) => items
-    :object(members) => members.values
-    else => return false
-  }
-
-  levels == 0 or inner.any(child => is_deeper(child, levels - 1))
-}
-
-internal fn read_value(text: Str, options: Options) -> Tree fails ValueFault {
-  claim if text.size >= 1 << 30 { fails :unreadable }
-
-  // The parser has this limit too, but doesn't count a byte-order mark.
-  if text.size > json.max_size { fail :unreadable }
-
-  value = parse_value(text, options).tree() catch error {
-    if options.bare_text and error.cause is :not_json { return :text(text) }
-    fail if error.cause is :too_deep { :too_deep } else { :unreadable }
-  }
-
-  // The json package reads half a surrogate pair as U+FFFD. That would change the value, and let
-  // two different values at one key pass for a repeat.
-  if json.has_lone_surrogate(text) { fail :unreadable }
-
-  value
-}
-
-fn parse_value(text: Str, options: Options) -> json.Doc fails json.Error {
-  // The parser has to apply the limit, since making a Tree takes stack for each level.
-  json.parse_with(text, json.Options { max_depth: options.max_value_depth })
 }

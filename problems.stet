@@ -1,9 +1,9 @@
 // What can be wrong with a set of pairs.
 
 import json
-import ./escapes
 import ./keys { KeyFault }
 import ./options { most_missing_items }
+import ./values { ValueFault }
 
 // Why pairs were refused. Each list is sorted, so the order of the pairs makes no difference.
 pub data Problems {
@@ -21,13 +21,6 @@ pub data BadKey {
 }
 
 pub data BadValue { key: Text, fault: ValueFault = :unreadable }
-
-// Why a value can't be kept as text. It's unreadable if it isn't JSON that the json package can
-// read without changing it.
-pub table ValueFault | description: Str {
-  unreadable         | "can't be read as JSON"
-  too_deep           | "is too deep (see max_value_depth)"
-}
 
 // All the keys at or below a place that they disagree about, by what each takes it to be. A place
 // inside this one isn't reported again, which keeps a report in proportion to its input.
@@ -121,7 +114,7 @@ fn shown(key: Str) -> Text {
   var text = ""
   for char in json.quote(key).chars {
     if char.is_unsafe_to_print() {
-      escapes.add_json_escape(edit text, char)
+      values.add_json_escape(edit text, char)
     } else {
       text.push_char(char)
     }

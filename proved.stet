@@ -9,6 +9,7 @@ import ./groups { Entry, below, is_consistent, missing_items, next_steps }
 import ./keys { Step }
 import ./nesting { entries_of, is_nesting, my_pairs }
 import ./options { deepest }
+import ./values
 
 // Any document comes back as it was, whatever the options.
 pub fn round_trip(document: Tree, options: Options) -> Tree fails Problems {
@@ -167,11 +168,11 @@ pub fn bare_text_comes_back(value: Tree, options: Options) -> Bool {
 }
 
 fn text_of(value: Tree, options: Options) -> Text? {
-  flatdoc.write_value(value, options) catch _ { none }
+  values.write_value(value, options) catch _ { none }
 }
 
 fn value_of(text: Str, options: Options) -> Tree? {
-  flatdoc.read_value(text, options) catch _ { none }
+  values.read_value(text, options) catch _ { none }
 }
 
 pub spec fn have_same_items<T: Exact>(xs: [T], ys: [T]) -> Bool {

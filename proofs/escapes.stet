@@ -1,16 +1,6 @@
-// What a header may hold, how a name or a prefix is spelled in one, and why a name reads back.
+// How a name or a prefix is spelled in a header, and why a name reads back.
 
 part of escapes
-
-pub spec fn is_printable(text: [u8]) -> Bool {
-  every byte in text { 0x20 <= byte <= 0x7e }
-}
-
-pub spec fn has_no_controls(text: [u8]) -> Bool {
-  every byte in text { byte >= 0x20 }
-}
-
-pub spec fn has_no_outer_spaces(text: [u8]) -> Bool { text.first() != ' ' and text.last() != ' ' }
 
 // Whether a step may have this byte, as flattening writes it.
 pub spec fn is_step_byte(byte: u8) -> Bool { byte is 'a'..='z' | '0'..='9' | '-' | '%' }
