@@ -10,8 +10,8 @@ import ./keys { KeyFault }
 
 // Unlike a name, a prefix is never read back, so it can lose its capitals, and keep its dots and
 // underscores.
-pub fn write_prefix(prefix: [u8]) -> Text {
-  claim result.bytes == prefix_spelling(prefix)
+pub fn escape_prefix(prefix: [u8]) -> Text {
+  claim result.bytes == escaped_prefix(prefix)
 
   var key = ""
   for byte in prefix {

@@ -124,18 +124,20 @@ pub fn restore_from_text(pairs: [TextPair], options: Options = Options {}) -> Tr
   // No value of mine that reaches 1 GiB is accepted, whatever it holds.
   claim if succeeds {
     every (key, text) in pairs {
-      if keys.is_mine(key, options) { text.size < 1 << 30 }
+      if keys.is_mine_spec(key, options) { text.size < 1 << 30 }
     }
   }
 
-  root = keys.write_root(options)
+  prefix = keys.write_prefix(options)
   var parsed = List<Pair>(), bad_values = List<BadValue>()
   for at, (key, text) in pairs {
     invariant every pair in pairs[..at] {
-      if bad_values.is_empty() and keys.is_mine(pair.0, options) { pair.1.size < 1 << 30 }
+      if bad_values.is_empty() and keys.is_mine_spec(pair.0, options) { pair.1.size < 1 << 30 }
     }
 
-    if not keys.is_under(key, root, options) { continue }
+    // A value that isn't mine mustn't be read or reported, so this can't be left to
+    // `nesting.restore`, which gets the values once they're read.
+    if not keys.is_mine(key, prefix, options) { continue }
 
     value = values.read_value(text, options) catch fault {
       bad_values.push(BadValue { key, fault })

@@ -14,7 +14,7 @@ pub fn flatten(document: Tree, options: Options) -> List<(Text, Tree)> {
 
   if has_no_pairs(document) { return [] }
 
-  var pairs = List<(Text, Tree)>(), key = keys.write_root(options)
+  var pairs = List<(Text, Tree)>(), key = keys.write_prefix(options)
   add_pairs(edit pairs, edit key, proof_only([]), document, options.max_depth, options)
   pairs
 }
@@ -90,8 +90,8 @@ pub fn key_bytes(document: Tree, options: Options) -> Size {
 
   if has_no_pairs(document) { return 0 }
 
-  root = keys.write_root(options)
-  key_bytes_below(root.size, proof_only([]), document, options.max_depth, options)
+  prefix = keys.write_prefix(options)
+  key_bytes_below(prefix.size, proof_only([]), document, options.max_depth, options)
 }
 
 // The size of the keys that `add_pairs` writes for `value`, if its own key has `key_size` bytes.

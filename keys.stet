@@ -31,21 +31,23 @@ pub table KeyFault | description: Str {
 pub fn write_key(path: [Step], options: Options) -> Text {
   claim result.bytes == key_spelling(path, options)
 
-  var key = write_root(options)
+  var key = write_prefix(options)
   for step in path { add_step(edit key, step, options) }
 
   key
 }
 
-// Returns the whole document's key, which all its other keys begin with.
-pub fn write_root(options: Options) -> Text {
-  claim result.bytes == root_spelling(options)
+// Returns the prefix as every key begins with it. By itself, it's the whole document's key.
+pub fn write_prefix(options: Options) -> Text {
+  claim result.bytes == prefix_spelling(options)
 
-  stem = options.stem()
-  if not options.for_headers { return stem }
+  // Each step brings its own separator, so `app.` means `app`.
+  given: Str = options.prefix
+  prefix = if given == options.joiner() { given } else { given.trim_suffix(options.joiner()) }
+  if not options.for_headers { return prefix }
 
   // Without any prefix, a member could pose as a header such as `host`.
-  if stem.is_empty() { "doc" } else { escapes.write_prefix(stem) }
+  if prefix.is_empty() { "doc" } else { escapes.escape_prefix(prefix) }
 }
 
 // No step is spelled as nothing, so only the first one can find the key empty.
@@ -111,10 +113,10 @@ fn add_quoted(edit key: Text, name: Str) {
 }
 
 // Whether the key belongs to the document, and not to something else in its store. The caller
-// writes `root` once for all its pairs, since it may be far longer than their keys.
-pub fn is_under(key: Str, root: Str, options: Options) -> Bool {
-  proved require root.bytes == root_spelling(options)
-  claim result == is_mine(key, options)
+// writes `prefix` once for all its pairs, since it may be far longer than their keys.
+pub fn is_mine(key: Str, prefix: Str, options: Options) -> Bool {
+  proved require prefix.bytes == prefix_spelling(options)
+  claim result == is_mine_spec(key, options)
 
   // Whoever writes a prefix such as `APP_` means all the keys that begin with it.
   spec given = whole_prefix_spelling(options)
@@ -122,52 +124,52 @@ pub fn is_under(key: Str, root: Str, options: Options) -> Bool {
     if is_same_key(key.bytes[..given.size], given, options) { result }
   }
 
-  if root.is_empty() { return true }
+  if prefix.is_empty() { return true }
 
-  has_root = if options.for_headers {
-    key.starts_with_no_case_ascii(root)
+  has_prefix = if options.for_headers {
+    key.starts_with_no_case_ascii(prefix)
   } else {
-    key.starts_with(root)
+    key.starts_with(prefix)
   }
 
-  has_root and (key.size == root.size or opens_step(key, root.size, options))
+  has_prefix and (key.size == prefix.size or opens_step(key, prefix.size, options))
 }
 
-// Reads the steps of one of the document's keys, which follow its first `root_size` bytes.
-pub fn read_key(key: Str, options: Options, root_size: Size = 0) -> List<Step> fails KeyFault {
-  spec is_after_root = root_size == root_spelling(options).size
+// Reads the steps of one of the document's keys, which follow its first `prefix_size` bytes.
+pub fn read_key(key: Str, options: Options, prefix_size: Size = 0) -> List<Step> fails KeyFault {
+  spec is_after_prefix = prefix_size == prefix_spelling(options).size
   claim never panics
   claim terminates
   claim if succeeds { result.size <= options.max_depth }
   claim every written: List<Step> {
-    if is_after_root
+    if is_after_prefix
         and is_same_key(key, key_spelling(written, options), options)
         and written.size <= options.max_depth {
       succeeds and result == written
     }
   }
 
-  if options.for_headers { return read_steps(key.lower_ascii(), root_size, options) }
+  if options.for_headers { return read_steps(key.lower_ascii(), prefix_size, options) }
 
-  read_steps(key, root_size, options)
+  read_steps(key, prefix_size, options)
 }
 
-fn read_steps(key: Str, root_size: Size, options: Options) -> List<Step> fails KeyFault {
-  spec is_after_root = root_size == root_spelling(options).size
+fn read_steps(key: Str, prefix_size: Size, options: Options) -> List<Step> fails KeyFault {
+  spec is_after_prefix = prefix_size == prefix_spelling(options).size
   claim if succeeds { result.size <= options.max_depth }
   claim every written: List<Step> {
-    if is_after_root
+    if is_after_prefix
         and key.bytes == key_spelling(written, options)
         and written.size <= options.max_depth {
       succeeds and result == written
     }
   }
 
-  var path = List<Step>(), at = root_size
+  var path = List<Step>(), at = prefix_size
   while at < key.size {
     decreases key.size - at
     invariant every written: List<Step> {
-      if is_after_root and key.bytes == key_spelling(written, options) {
+      if is_after_prefix and key.bytes == key_spelling(written, options) {
         path.size <= written.size
           and path == written[..path.size]
           and at == key_spelling(path, options).size
@@ -175,7 +177,7 @@ fn read_steps(key: Str, root_size: Size, options: Options) -> List<Step> fails K
     }
 
     prove every written: List<Step> {
-      if is_after_root and key.bytes == key_spelling(written, options) {
+      if is_after_prefix and key.bytes == key_spelling(written, options) {
         path.size < written.size
           and stands_at(key, at, step_spelling(written[path.size], at == 0, options), options)
       }

@@ -56,12 +56,14 @@ fn read_entries(
   claim result == entries_of(pairs, options)
   claim bad_keys.size == old bad_keys.size + my_pairs(pairs, options).size - result.size
 
-  root = keys.write_root(options)
+  prefix = keys.write_prefix(options)
   var entries = List<Entry>()
   for (key, value) in pairs {
-    if not keys.is_under(key, root, options) { continue }
+    // `flatdoc.restore` passes on all its pairs, since picking out mine would copy them. Those from
+    // `restore_from_text` are all mine already.
+    if not keys.is_mine(key, prefix, options) { continue }
 
-    path = keys.read_key(key, options, root.size) catch fault {
+    path = keys.read_key(key, options, prefix.size) catch fault {
       needs_percent = options.for_headers and fault is :empty_name
       bad_keys.push(BadKey { key, fault, needs_percent })
       continue

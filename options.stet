@@ -45,11 +45,6 @@ internal fn Options.joiner(self) -> Str {
   if @for_headers { "." } else { @separator }
 }
 
-// The prefix that keys really have. Each step brings its own separator, so `app.` means `app`.
-internal fn Options.stem(self) -> Str {
-  if @prefix == @joiner() { @prefix } else { @prefix.trim_suffix(@joiner()) }
-}
-
 internal fn Options.has_brackets(self) -> Bool { @index_style is :brackets and not @for_headers }
 
 internal fn Options.allowance(self) -> Size { min(@max_missing_items, most_missing_items) }

@@ -73,8 +73,8 @@ pub fn restore_does_no_harm(pairs: [Pair], options: Options) -> Tree fails Probl
   // No pair of mine is dropped or overwritten: following its key leads to its value.
   claim if succeeds {
     every (key, value) in pairs {
-      if keys.is_mine(key, options) {
-        keys.read_key(key, options, keys.root_spelling(options).size) returns path
+      if keys.is_mine_spec(key, options) {
+        keys.read_key(key, options, keys.prefix_spelling(options).size) returns path
           and value_at(result, path) == value
       }
     }

@@ -135,6 +135,6 @@ fn place_of(group: [read Entry], depth: Size, options: Options) -> Text {
   proved require group.size > 0 and depth <= group[0].path.size
   claim result.size < size_of_keys(group, options)
 
-  proof keys.prefix_is_shorter(group[0].path, depth, options)
+  proof keys.key_grows_with_path(group[0].path, depth, options)
   keys.write_key(group[0].path[..depth], options)
 }

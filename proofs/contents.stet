@@ -8,8 +8,8 @@ proof fn pairs_are_entries(pairs: [Pair], options: Options) {
 
   spec entries = entries_of(pairs, options)
   claim every (key, value) in pairs {
-    if keys.is_mine(key, options) {
-      keys.read_key(key, options, keys.root_spelling(options).size) returns path
+    if keys.is_mine_spec(key, options) {
+      keys.read_key(key, options, keys.prefix_spelling(options).size) returns path
         and any entry in entries { entry.path == path and entry.value == value }
     }
   }

@@ -5,14 +5,14 @@ part of escapes
 // Whether a step may have this byte, as flattening writes it.
 pub spec fn is_step_byte(byte: u8) -> Bool { byte is 'a'..='z' | '0'..='9' | '-' | '%' }
 
-pub spec fn prefix_spelling(prefix: [u8]) -> [u8] {
+pub spec fn escaped_prefix(prefix: [u8]) -> [u8] {
   opaque
 
   claim result.size >= prefix.size
     and every byte in result { is_step_byte(byte) or byte is '.' | '_' }
 
   last = prefix.last() else return []
-  before = prefix_spelling(prefix[..prefix.size - 1])
+  before = escaped_prefix(prefix[..prefix.size - 1])
   before + if last is '.' | '_' { [last] } else { byte_spelling(last.lower_ascii()) }
 }
 

@@ -5,7 +5,7 @@ part of keys
 // No name or index is ever misread.
 pub proof fn key_reads_back(path: [Step], options: Options) {
   require path.size <= options.max_depth
-  claim read_key(write_key(path, options), options, write_root(options).size) == path
+  claim read_key(write_key(path, options), options, write_prefix(options).size) == path
 }
 
 pub spec fn is_header_key(key: [u8]) -> Bool {
@@ -13,17 +13,17 @@ pub spec fn is_header_key(key: [u8]) -> Bool {
 }
 
 pub spec fn has_no_underscore_after_prefix(key: [u8], options: Options) -> Bool {
-  every at in root_spelling(options).size..key.size { key[at] != '_' }
+  every at in prefix_spelling(options).size..key.size { key[at] != '_' }
 }
 
-// The key of the whole document.
-pub spec fn root_spelling(options: Options) -> [u8] {
+// The prefix as every key begins with it. By itself, it's the whole document's key.
+pub spec fn prefix_spelling(options: Options) -> [u8] {
   claim if options.for_headers { is_header_key(result) }
 
   left_off = if ends_in_separator(options) { options.joiner().size } else { 0 }
   kept = options.prefix.bytes[..options.prefix.size - left_off]
   if not options.for_headers { return kept }
-  if kept.is_empty() { "doc".bytes } else { escapes.prefix_spelling(kept) }
+  if kept.is_empty() { "doc".bytes } else { escapes.escaped_prefix(kept) }
 }
 
 // Whether the prefix is some text followed by the separator.
@@ -32,9 +32,9 @@ spec fn ends_in_separator(options: Options) -> Bool {
   at > 0 and appears_at(options.prefix, options.joiner(), at)
 }
 
-// All of the prefix, as it would stand in a key.
+// The prefix as it would stand in a key if no separator were left off.
 spec fn whole_prefix_spelling(options: Options) -> [u8] {
-  if options.for_headers { escapes.prefix_spelling(options.prefix) } else { options.prefix.bytes }
+  if options.for_headers { escapes.escaped_prefix(options.prefix) } else { options.prefix.bytes }
 }
 
 // In headers, keys that differ only in the case of their ASCII letters are the same.
@@ -42,22 +42,23 @@ pub spec fn is_same_key(a: [u8], b: [u8], options: Options) -> Bool {
   if options.for_headers { a.lower_ascii() == b.lower_ascii() } else { a == b }
 }
 
-// Without a prefix every key is mine. With one, a key is the prefix alone, or goes on with a step.
-pub spec fn is_mine(key: [u8], options: Options) -> Bool {
-  root = root_spelling(options)
-  if root.is_empty() { return true }
+// What `is_mine` has to answer. Without a prefix every key is mine. With one, a key is the prefix
+// alone, or goes on with a step.
+pub spec fn is_mine_spec(key: [u8], options: Options) -> Bool {
+  prefix = prefix_spelling(options)
+  if prefix.is_empty() { return true }
 
-  key.size >= root.size
-    and is_same_key(key[..root.size], root, options)
-    and (key.size == root.size or starts_step(key, root.size, options))
+  key.size >= prefix.size
+    and is_same_key(key[..prefix.size], prefix, options)
+    and (key.size == prefix.size or starts_step(key, prefix.size, options))
 }
 
 pub spec fn key_spelling(path: [Step], options: Options) -> [u8] {
-  claim result.size >= root_spelling(options).size + path.size
+  claim result.size >= prefix_spelling(options).size + path.size
   claim if options.for_headers { is_header_key(result) }
   claim if options.for_headers { has_no_underscore_after_prefix(result, options) }
 
-  last = path.last() else return root_spelling(options)
+  last = path.last() else return prefix_spelling(options)
   before = key_spelling(path[..path.size - 1], options)
   before + step_spelling(last, before.is_empty(), options)
 }
@@ -150,23 +151,23 @@ proof fn step_stands(path: [Step], count: Int, options: Options) {
 
 pub proof fn written_key_is_mine(key: [u8], path: [Step], options: Options) {
   require is_same_key(key, key_spelling(path, options), options)
-  claim is_mine(key, options)
+  claim is_mine_spec(key, options)
 
-  root_comes_first(path, options)
+  prefix_comes_first(path, options)
 }
 
-proof fn root_comes_first(path: [Step], options: Options) {
+proof fn prefix_comes_first(path: [Step], options: Options) {
   decreases path.size
-  claim root_spelling(options).is_empty()
-    or stands_at(key_spelling(path, options), 0, root_spelling(options), options)
+  claim prefix_spelling(options).is_empty()
+    or stands_at(key_spelling(path, options), 0, prefix_spelling(options), options)
 
-  if path.size > 0 { root_comes_first(path[..path.size - 1], options) }
+  if path.size > 0 { prefix_comes_first(path[..path.size - 1], options) }
 }
 
-pub proof fn prefix_is_shorter(path: [Step], depth: Int, options: Options) {
+pub proof fn key_grows_with_path(path: [Step], depth: Int, options: Options) {
   require 0 <= depth <= path.size
   decreases path.size
   claim key_spelling(path[..depth], options).size <= key_spelling(path, options).size
 
-  if depth < path.size { prefix_is_shorter(path[..path.size - 1], depth, options) }
+  if depth < path.size { key_grows_with_path(path[..path.size - 1], depth, options) }
 }

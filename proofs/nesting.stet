@@ -3,7 +3,7 @@
 part of nesting
 
 pub spec fn my_pairs(pairs: [(Text, Tree)], options: Options) -> [(Text, Tree)] {
-  pairs.filter(pair => keys.is_mine(pair.0, options))
+  pairs.filter(pair => keys.is_mine_spec(pair.0, options))
 }
 
 // Those of my pairs whose keys can be read, with their paths.
@@ -15,10 +15,10 @@ pub spec fn entries_of(pairs: [(Text, Tree)], options: Options) -> [Entry] {
   if pairs.is_empty() { return [] }
   last = pairs.size - 1
   earlier = entries_of(pairs[..last], options)
-  if not keys.is_mine(pairs[last].0, options) { return earlier }
+  if not keys.is_mine_spec(pairs[last].0, options) { return earlier }
 
-  root_size = keys.root_spelling(options).size
-  path = keys.read_key(pairs[last].0, options, root_size) catch _ { return earlier }
+  prefix_size = keys.prefix_spelling(options).size
+  path = keys.read_key(pairs[last].0, options, prefix_size) catch _ { return earlier }
   earlier + [Entry { key: pairs[last].0, path, value: pairs[last].1 }]
 }
 

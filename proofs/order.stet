@@ -25,7 +25,7 @@ proof fn entries_are_pairs(pairs: [Pair], options: Options) {
   }
 
   claim (entries.size == my_pairs(pairs, options).size) == every pair in pairs {
-    if keys.is_mine(pair.0, options) { entries_of([pair], options).size == 1 }
+    if keys.is_mine_spec(pair.0, options) { entries_of([pair], options).size == 1 }
   }
 
   if pairs.last() is some(last) { entries_are_pairs(pairs[..pairs.size - 1], options) }

@@ -29,7 +29,7 @@ proof fn others_are_skipped(pairs: [Pair], options: Options) {
   before = pairs[..pairs.size - 1]
   others_are_skipped(before, options)
   prove my_pairs(pairs, options)
-    == my_pairs(before, options) + if keys.is_mine(last.0, options) { [last] } else { [] }
+    == my_pairs(before, options) + if keys.is_mine_spec(last.0, options) { [last] } else { [] }
 }
 
 spec fn are_entries_of(entries: [Entry], all: [Leaf]) -> Bool {

@@ -223,8 +223,8 @@ test "any document is fit for headers, and comes back from among others in any c
   capitals: u8,
 ) {
   options = Options { ..chosen, for_headers: true, max_value_depth: 10_000 }
-  root = flatten(:null, options)[0].0
-  var received = others.filter(pair => not "{pair.0.lower_ascii()}.".starts_with("{root}."))
+  prefix = flatten(:null, options)[0].0
+  var received = others.filter(pair => not "{pair.0.lower_ascii()}.".starts_with("{prefix}."))
   for (key, value) in flatten_to_text(sample.tree(), options) {
     expect key.size > 0
       and key.bytes.all(byte => byte is 'a'..='z' | '0'..='9' | '-' | '_' | '.' | '%')
@@ -236,7 +236,7 @@ test "any document is fit for headers, and comes back from among others in any c
     }
 
     received.push((changed, value))
-    received.push(("{root}-{key}", "[["))
+    received.push(("{prefix}-{key}", "[["))
   }
 
   expect restore_from_text(received, options) == sample.tree()

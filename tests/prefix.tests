@@ -121,20 +121,20 @@ test "a prefix takes the keys of one that only adds a part of the separator" {
   expect restore_from_text([("app___x", "1")], options).json() == `{"_x":1}`
 }
 
-type Stem = Text where not it.is_empty()
+type SomeText = Text where not it.is_empty()
 
 test "every call leaves the last separator off any prefix, and keeps the rest" (
   sample: json.Sample,
-  start: Stem,
+  start: SomeText,
   chosen: Options,
 ) {
   document = sample.tree()
   separator = if chosen.for_headers { "." } else { chosen.separator }
-  stem = start + separator.repeat(each(0, 1))
-  options = Options { ..chosen, prefix: stem + separator, max_value_depth: 10_000 }
+  kept = start + separator.repeat(each(0, 1))
+  options = Options { ..chosen, prefix: kept + separator, max_value_depth: 10_000 }
 
   // No separator has a digit, so this prefix is kept whole. Its keys are mine but for that digit.
-  marked = Options { ..options, prefix: stem + "0" }
+  marked = Options { ..options, prefix: kept + "0" }
   end = flatten(:null, marked)[0].0.size
   pairs = flatten(document, marked).map(((key, value)) => (key[..end - 1] + key[end..], value))
 
