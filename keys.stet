@@ -136,7 +136,7 @@ pub fn is_mine(key: Str, prefix: Str, options: Options) -> Bool {
 }
 
 // Reads the steps of one of the document's keys, which follow its first `prefix_size` bytes.
-pub fn read_key(key: Str, options: Options, prefix_size: Size = 0) -> List<Step> fails KeyFault {
+pub fn read_key(key: Str, prefix_size: Size, options: Options) -> List<Step> fails KeyFault {
   spec is_after_prefix = prefix_size == prefix_spelling(options).size
   claim never panics
   claim terminates

@@ -63,7 +63,7 @@ fn read_entries(
     // `restore_from_text` are all mine already.
     if not keys.is_mine(key, prefix, options) { continue }
 
-    path = keys.read_key(key, options, prefix.size) catch fault {
+    path = keys.read_key(key, prefix.size, options) catch fault {
       needs_percent = options.for_headers and fault is :empty_name
       bad_keys.push(BadKey { key, fault, needs_percent })
       continue

@@ -74,7 +74,7 @@ pub fn restore_does_no_harm(pairs: [Pair], options: Options) -> Tree fails Probl
   claim if succeeds {
     every (key, value) in pairs {
       if keys.is_mine_spec(key, options) {
-        keys.read_key(key, options, keys.prefix_spelling(options).size) returns path
+        keys.read_key(key, keys.prefix_spelling(options).size, options) returns path
           and value_at(result, path) == value
       }
     }

@@ -9,7 +9,7 @@ proof fn pairs_are_entries(pairs: [Pair], options: Options) {
   spec entries = entries_of(pairs, options)
   claim every (key, value) in pairs {
     if keys.is_mine_spec(key, options) {
-      keys.read_key(key, options, keys.prefix_spelling(options).size) returns path
+      keys.read_key(key, keys.prefix_spelling(options).size, options) returns path
         and any entry in entries { entry.path == path and entry.value == value }
     }
   }

@@ -5,7 +5,7 @@ part of keys
 // No name or index is ever misread.
 pub proof fn key_reads_back(path: [Step], options: Options) {
   require path.size <= options.max_depth
-  claim read_key(write_key(path, options), options, write_prefix(options).size) == path
+  claim read_key(write_key(path, options), write_prefix(options).size, options) == path
 }
 
 pub spec fn is_header_key(key: [u8]) -> Bool {

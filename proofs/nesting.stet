@@ -18,7 +18,7 @@ pub spec fn entries_of(pairs: [(Text, Tree)], options: Options) -> [Entry] {
   if not keys.is_mine_spec(pairs[last].0, options) { return earlier }
 
   prefix_size = keys.prefix_spelling(options).size
-  path = keys.read_key(pairs[last].0, options, prefix_size) catch _ { return earlier }
+  path = keys.read_key(pairs[last].0, prefix_size, options) catch _ { return earlier }
   earlier + [Entry { key: pairs[last].0, path, value: pairs[last].1 }]
 }
 
