@@ -6,7 +6,7 @@
 part proofs/escapes
 
 import ./hex { add_hex }
-import ./keys { KeyFault }
+import ./problems { KeyFault }
 
 // Unlike a name, a prefix is never read back, so it can lose its capitals, and keep its dots and
 // underscores.

@@ -22,7 +22,7 @@ pub type Depth = settings.Depth
 
 pub type Problems = problems.Problems
 pub type BadKey = problems.BadKey
-pub type KeyFault = keys.KeyFault
+pub type KeyFault = problems.KeyFault
 pub type BadValue = problems.BadValue
 pub type ValueFault = values.ValueFault
 pub type Contradiction = problems.Contradiction

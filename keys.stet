@@ -10,23 +10,10 @@ part proofs/keys
 
 import ./escapes
 import ./options { Options }
+import ./problems { KeyFault }
 
 // One level of a path: a member of an object, or an item of a list.
 pub type Step = name(Text) | index(Size)
-
-// Why a key can't be read. Guessing at one could put its value in the wrong place.
-pub table KeyFault | description: Str {
-  empty_name       | "has an empty name that isn't in quotes"
-  unclosed_quote   | "has a quote that's never closed"
-  no_separator     | "has no separator after a quoted name or an index"
-  bad_index        | "has an index that isn't a whole number without leading zeros"
-  unclosed_bracket | "has a bracket that's never closed"
-  huge_index       | "has an index that's too large for any list"
-  too_deep         | "has more levels than max_depth allows"
-  bad_character    | "has a character that has to be escaped in a header"
-  bad_escape       | "has a % without two hex digits after it"
-  not_utf8         | "has escapes that don't make UTF-8"
-}
 
 pub fn write_key(path: [Step], options: Options) -> Text {
   claim result.bytes == key_spelling(path, options)

@@ -64,8 +64,7 @@ fn read_entries(
     if not keys.is_mine(key, prefix, options) { continue }
 
     path = keys.read_key(key, prefix.size, options) catch fault {
-      needs_percent = options.for_headers and fault is :empty_name
-      bad_keys.push(BadKey { key, fault, needs_percent })
+      bad_keys.push(problems.bad_key(key, fault, options))
       continue
     }
 

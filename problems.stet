@@ -1,8 +1,7 @@
-// What can be wrong with a set of pairs.
+// What can be wrong with a set of pairs. Each kind of problem is followed by its message.
 
 import json
-import ./keys { KeyFault }
-import ./options { most_missing_items }
+import ./options { Options, most_missing_items }
 import ./values { ValueFault }
 
 // Why pairs were refused. Each list is sorted, so the order of the pairs makes no difference.
@@ -11,35 +10,6 @@ pub data Problems {
   bad_values: List<BadValue> = [],
   contradictions: List<Contradiction> = [],
   gaps: List<Gap> = [],
-}
-
-pub data BadKey {
-  key: Text,
-  fault: KeyFault,
-  // True only for an `:empty_name` in a header, which is mended with `%` and not with quotes.
-  needs_percent: Bool = false,
-}
-
-pub data BadValue { key: Text, fault: ValueFault = :unreadable }
-
-// All the keys at or below a place that they disagree about, by what each takes it to be. A place
-// inside this one isn't reported again, which keeps a report in proportion to its input.
-pub data Contradiction {
-  place: Text,
-  as_value: List<Text> = [],
-  as_list: List<Text> = [],
-  as_object: List<Text> = [],
-}
-
-// The list at `place` has an item at `last_index`, but no key gives `missing` of those before it.
-pub data Gap {
-  place: Text,
-  last_index: Size,
-  first_missing: Size,
-  missing: Size,
-  // How many more are missing from the lists inside this one, counted up to 2^56. Those aren't
-  // reported again, since one key could then be repeated for each of its levels.
-  missing_inside: Size = 0,
 }
 
 pub fn Problems.is_empty(self) -> Bool {
@@ -66,18 +36,56 @@ Problems is Shown {
   }
 }
 
+pub data BadKey {
+  key: Text,
+  fault: KeyFault,
+  // True only for an `:empty_name` in a header, which is mended with `%` and not with quotes.
+  needs_percent: Bool = false,
+}
+
+// Why a key can't be read. Guessing at one could put its value in the wrong place.
+pub table KeyFault | description: Str {
+  empty_name       | "has an empty name that isn't in quotes"
+  unclosed_quote   | "has a quote that's never closed"
+  no_separator     | "has no separator after a quoted name or an index"
+  bad_index        | "has an index that isn't a whole number without leading zeros"
+  unclosed_bracket | "has a bracket that's never closed"
+  huge_index       | "has an index that's too large for any list"
+  too_deep         | "has more levels than max_depth allows"
+  bad_character    | "has a character that has to be escaped in a header"
+  bad_escape       | "has a % without two hex digits after it"
+  not_utf8         | "has escapes that don't make UTF-8"
+}
+
+pub fn bad_key(key: Str, fault: KeyFault, options: Options) -> BadKey {
+  BadKey { key, fault, needs_percent: options.for_headers and fault is :empty_name }
+}
+
 BadKey is Shown {
   fn text(self) -> Text {
-    if @needs_percent {
-      return "the key {shown(@key)} has an empty name, which has to be written %"
+    description: Str = if @needs_percent {
+      "has an empty name, which has to be written %"
+    } else {
+      @fault.description
     }
 
-    "the key {shown(@key)} {@fault.description}"
+    "the key {shown(@key)} {description}"
   }
 }
 
+pub data BadValue { key: Text, fault: ValueFault = :unreadable }
+
 BadValue is Shown {
   fn text(self) -> Text { "the value at {shown(@key)} {@fault.description}" }
+}
+
+// All the keys at or below a place that they disagree about, by what each takes it to be. A place
+// inside this one isn't reported again, which keeps a report in proportion to its input.
+pub data Contradiction {
+  place: Text,
+  as_value: List<Text> = [],
+  as_list: List<Text> = [],
+  as_object: List<Text> = [],
 }
 
 Contradiction is Shown {
@@ -92,6 +100,17 @@ Contradiction is Shown {
     if not @as_object.is_empty() { roles.push("an object in {shown_all(@as_object)}") }
     "{shown_place(@place)} is {roles.join(" but ")}"
   }
+}
+
+// The list at `place` has an item at `last_index`, but no key gives `missing` of those before it.
+pub data Gap {
+  place: Text,
+  last_index: Size,
+  first_missing: Size,
+  missing: Size,
+  // How many more are missing from the lists inside this one, counted up to 2^56. Those aren't
+  // reported again, since one key could then be repeated for each of its levels.
+  missing_inside: Size = 0,
 }
 
 Gap is Shown {
