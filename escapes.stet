@@ -26,7 +26,7 @@ pub fn add_name(edit key: Text, name: [u8]) {
 
   first = name.first() else return key.push('%')
 
-  // Bare digits would be read as an index.
+  // Digits alone would be read as an index.
   if name.all(byte => byte.is_digit()) {
     add_escape(edit key, first)
   } else {
@@ -39,7 +39,7 @@ pub fn add_name(edit key: Text, name: [u8]) {
 fn add_byte(edit key: Text, byte: u8) {
   claim key.bytes == old key.bytes + byte_spelling(byte)
 
-  if is_written_plainly(byte) { key.push(byte) } else { add_escape(edit key, byte) }
+  if is_written_unescaped(byte) { key.push(byte) } else { add_escape(edit key, byte) }
 }
 
 fn add_escape(edit key: Text, byte: u8) {
@@ -49,10 +49,10 @@ fn add_escape(edit key: Text, byte: u8) {
   add_hex(edit key, byte)
 }
 
-fn is_written_plainly(byte: u8) -> Bool { byte is 'a'..='z' | '0'..='9' | '-' }
+fn is_written_unescaped(byte: u8) -> Bool { byte is 'a'..='z' | '0'..='9' | '-' }
 
 // No name is written with a plain `_`, but keys that are already stored may have one.
-fn stands_for_itself(byte: u8) -> Bool { is_written_plainly(byte) or byte == '_' }
+fn is_read_unescaped(byte: u8) -> Bool { is_written_unescaped(byte) or byte == '_' }
 
 // Reads one step of a key whose capitals have been lowered.
 pub fn read_name(word: [u8]) -> Text fails KeyFault {
@@ -78,7 +78,7 @@ pub fn read_name(word: [u8]) -> Text fails KeyFault {
     if word[at] == '%' {
       name.push(read_escape(word, at) else fail :bad_escape)
       at += 3
-    } else if stands_for_itself(word[at]) {
+    } else if is_read_unescaped(word[at]) {
       name.push(word[at])
       at += 1
     } else {

@@ -70,7 +70,7 @@ pub fn step_size(step: Step, is_first: Bool, options: Options) -> Int {
 fn needs_quotes(name: Str, options: Options) -> Bool {
   claim result == not is_plain(name, options)
 
-  if name.is_empty() or name[0] == '"' or is_bare_index(name, options) { return true }
+  if name.is_empty() or name[0] == '"' or is_separated_index(name, options) { return true }
 
   for at in 0..name.size {
     if opens_bracket(name, at, options) or begins_separator(name, at, options.joiner()) {
@@ -205,7 +205,7 @@ fn read_step(key: Str, at: Size, options: Options) -> (Step, Size) fails KeyFaul
   // What follows a closing quote is never another quote, so a quoted name ends where it should.
   prove every name: Text {
     if stands_at(key, start, ['"'] + doubled(name) + ['"'], options) {
-      unquoted(key, start + 1) is some(found)
+      quoted_name(key, start + 1) is some(found)
         and found.0 == name.bytes
         and found.1 == start + doubled(name).size + 2
     }
@@ -216,7 +216,7 @@ fn read_step(key: Str, at: Size, options: Options) -> (Step, Size) fails KeyFaul
   }
 
   is_quoted = key.get(start) == '"' and not options.for_headers
-  if is_quoted { read_quoted(key, start) } else { read_bare(key, start, options) }
+  if is_quoted { read_quoted(key, start) } else { read_unquoted(key, start, options) }
 }
 
 fn read_bracketed(key: Str, start: Size) -> (Step, Size) fails KeyFault {
@@ -239,7 +239,7 @@ fn read_bracketed(key: Str, start: Size) -> (Step, Size) fails KeyFault {
 fn read_quoted(key: Str, start: Size) -> (Step, Size) fails KeyFault {
   require start < key.size and key[start] == '"'
   claim if succeeds { start < result.1 <= key.size and result.0 is :name(_) }
-  claim if unquoted(key, start + 1) is some(found) {
+  claim if quoted_name(key, start + 1) is some(found) {
     succeeds and result.0 is :name(text) and text.bytes == found.0 and result.1 == found.1
   }
 
@@ -247,8 +247,8 @@ fn read_quoted(key: Str, start: Size) -> (Step, Size) fails KeyFault {
   loop {
     decreases key.size - at
     invariant start < at <= key.size and key.is_boundary(at)
-    invariant if unquoted(key, start + 1) is some(found) {
-      unquoted(key, at) is some(rest) and found.0 == name.bytes + rest.0 and found.1 == rest.1
+    invariant if quoted_name(key, start + 1) is some(found) {
+      quoted_name(key, at) is some(rest) and found.0 == name.bytes + rest.0 and found.1 == rest.1
     }
 
     size = key.bytes[at..].find('"') else fail :unclosed_quote
@@ -261,7 +261,7 @@ fn read_quoted(key: Str, start: Size) -> (Step, Size) fails KeyFault {
   }
 }
 
-fn read_bare(key: Str, start: Size, options: Options) -> (Step, Size) fails KeyFault {
+fn read_unquoted(key: Str, start: Size, options: Options) -> (Step, Size) fails KeyFault {
   require start <= key.size and key.is_boundary(start)
   claim if succeeds { start < result.1 <= key.size }
   claim if succeeds and result.0 is :index(index) {
@@ -288,7 +288,7 @@ fn read_bare(key: Str, start: Size, options: Options) -> (Step, Size) fails KeyF
     }
   }
 
-  end = bare_end(key, start, options)
+  end = unquoted_end(key, start, options)
   if end == start { fail :empty_name }
 
   word = key[start..end]
@@ -300,7 +300,7 @@ fn read_bare(key: Str, start: Size, options: Options) -> (Step, Size) fails KeyF
     escapes.name_is_not_digits(name)
   }
 
-  if is_bare_index(word, options) { return (:index(read_index(word)), end) }
+  if is_separated_index(word, options) { return (:index(read_index(word)), end) }
 
   (:name(if options.for_headers { escapes.read_name(word) } else { word }), end)
 }
@@ -320,12 +320,12 @@ fn read_index(digits: [u8]) -> Size fails KeyFault {
   Size.of(index) else fail :huge_index
 }
 
-fn is_bare_index(word: [u8], options: Options) -> Bool {
+fn is_separated_index(word: [u8], options: Options) -> Bool {
   not options.has_brackets() and word.all(byte => byte.is_digit())
 }
 
 // Returns where the unquoted name or index that begins at `start` ends.
-fn bare_end(key: [u8], start: Size, options: Options) -> Size {
+fn unquoted_end(key: [u8], start: Size, options: Options) -> Size {
   require start <= key.size
   claim start <= result <= key.size and (result == key.size or starts_step(key, result, options))
   claim every at in start..result { not starts_step(key, at, options) }

@@ -9,8 +9,9 @@ import json { Tree }
 import ./hex { add_hex }
 import ./options { Options }
 
-// Why a value can't be kept as text. It's unreadable if it isn't JSON that the json package can
-// read without changing it.
+// Why a value can't be kept as text. Its size alone makes it unreadable if it reaches 1 GiB as it's
+// written, even as a bare text. It's also unreadable if it's JSON that can't be read without
+// changing it, or if it isn't JSON and `bare_text` is off.
 pub table ValueFault | description: Str {
   unreadable         | "can't be read as JSON"
   too_deep           | "is too deep (see max_value_depth)"

@@ -55,7 +55,7 @@ spec fn unescaped(word: [u8]) -> [u8]? {
 
   first = word.first() else return []
   if first != '%' {
-    return if stands_for_itself(first) { [first] + (try unescaped(word[1..])) } else { none }
+    return if is_read_unescaped(first) { [first] + (try unescaped(word[1..])) } else { none }
   }
 
   if word.size < 3 or digit_of(word[1]) >= 16 or digit_of(word[2]) >= 16 { return none }

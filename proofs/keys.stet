@@ -107,13 +107,13 @@ spec fn stands_at(key: [u8], at: Int, text: [u8], options: Options) -> Bool {
 }
 
 // The quoted name whose contents begin at `at`, and where its closing quote ends.
-spec fn unquoted(key: [u8], at: Int) -> ([u8], Int)? {
+spec fn quoted_name(key: [u8], at: Int) -> ([u8], Int)? {
   decreases key.size - at
 
   if not (0 <= at <= key.size) { return none }
   quote = at + (try key[at..].find('"'))
   if key.get(quote + 1) != '"' { return (key[at..quote], quote + 1) }
-  rest = try unquoted(key, quote + 2)
+  rest = try quoted_name(key, quote + 2)
   (key[at..quote] + ['"'] + rest.0, rest.1)
 }
 
@@ -121,7 +121,7 @@ proof fn quoted_reads_back(key: [u8], at: Int, name: [u8]) {
   decreases name.size
   require appears_at(key, doubled(name), at)
   require key.get(at + doubled(name).size) == '"', key.get(at + doubled(name).size + 1) != '"'
-  claim unquoted(key, at) is some(found)
+  claim quoted_name(key, at) is some(found)
     and found.0 == name
     and found.1 == at + doubled(name).size + 1
 
