@@ -1,7 +1,8 @@
 // Values have to get through stores that give some characters a meaning of their own.
 
-import flatdoc { Options, flatten_to_text }
+import flatdoc { Options, flatten_to_text, restore_from_text }
 import json { Tree }
+import ./helpers { parse }
 
 fn check_values(document: Tree, options: Options) {
   for (_, value) in flatten_to_text(document, Options { ..options, max_value_depth: 10_000 }) {
@@ -38,4 +39,11 @@ test "that holds for a text with any ASCII character at its start, in its middle
 test "a number doesn't keep the blanks that it was read with" {
   number = json.Number.read_json(" \t1\r\n ") else panic("the test's number is invalid")
   expect flatten_to_text(:number(number)) == [("", "1")]
+}
+
+test "saving a shorter list over a longer one brings the removed items back" {
+  var store = Map.of_pairs(flatten_to_text(parse("[1,2,3]")))
+  for (key, value) in flatten_to_text(parse("[4,5]")) { store[key] = value }
+
+  expect restore_from_text(store.map((key, value) => (copy key, copy value))).json() == "[4,5,3]"
 }
