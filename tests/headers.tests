@@ -5,7 +5,7 @@ import flatdoc {
   flatten_to_text, key_bytes, restore_from_text,
 }
 import json { Tree }
-import ./helpers { parse, problems_of_text }
+import ./helpers { parse, plane_of_unicode, problems_of_text }
 
 const headers = Options { for_headers: true }
 
@@ -51,12 +51,8 @@ test "a value's names are escaped too, but only when it's written as text" {
 }
 
 test "every character is escaped as it should be, and comes back in a name and in a value" {
-  plane = each(0..=16)
-  var text = "", expected = ""
-  for low in 0..0x10000 {
-    if Char.of(u32(plane * 0x10000 + low)) is some(char) { text.push_char(char) }
-  }
-
+  text = plane_of_unicode(each(0..=16))
+  var expected = ""
   for unit in Tree.text(text).json().to_utf16() {
     if 0x20 <= unit <= 0x7e {
       expected.push(u8(unit))

@@ -39,3 +39,13 @@ pub fn expect_problems(lines: [Str], expected: Problems, options: Options = Opti
 }
 
 pub fn message_for(lines: [Str]) -> Text { "{problems_of(pairs_of(lines))}" }
+
+// Every character in one of Unicode's planes, which are numbered from 0 to 16.
+pub fn plane_of_unicode(plane: Int) -> Text {
+  var text = ""
+  for low in 0..0x10000 {
+    if Char.of(u32(plane * 0x10000 + low)) is some(char) { text.push_char(char) }
+  }
+
+  text
+}

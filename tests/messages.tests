@@ -2,16 +2,7 @@
 
 import flatdoc { BadKey, BadValue, Contradiction, Gap, Problems, TextPair }
 import json { Tree }
-import ./helpers { expect_problems, message_for, problems_of }
-
-fn plane_of_unicode(plane: Int) -> Text {
-  var text = ""
-  for low in 0..0x10000 {
-    if Char.of(u32(plane * 0x10000 + low)) is some(char) { text.push_char(char) }
-  }
-
-  text
-}
+import ./helpers { expect_problems, message_for, plane_of_unicode, problems_of }
 
 fn is_safe(message: Str) -> Bool { not message.chars.any(char => char.is_unsafe_to_print()) }
 
