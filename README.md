@@ -2,7 +2,7 @@
 Many stores and message headers hold only flat pairs of keys and values. This Stet package turns a nested document into such pairs, and rebuilds it from them in any order. Empty lists and awkward names come back as they were, and keys that contradict one another are reported.
 
 ## Getting started
-In your project, run `stet add PATH/TO/flatdoc local/flatdoc`. Save this as main.stet, and run it with `stet run main.stet`. A document is a `json.Tree`.
+In your project's folder, run `stet add PATH/TO/flatdoc local/flatdoc`. If you have no project yet, first make a folder with a file package.stet that holds the line `stet 2`. Then save this as main.stet, and run it with `stet run main.stet`. A document is a `json.Tree`.
 
 ```stet
 import json
@@ -73,11 +73,11 @@ Without `for_headers`, a name that could be misread is escaped by putting it in 
 Other characters, including line breaks and `=`, are left alone. **So in a file of `key=value` lines, whoever chooses a name could add a setting.** If your store allows only some characters, use `for_headers`, or check or encode the keys for it.
 
 ## Sharing a store
-A `prefix` stands where a first name would, but is never quoted, and doesn't count towards `max_depth`. With `app`, keys look like `app.db.port` or `app[0]`, and a document such as `7` or `[]` is at `app`. `{}` still has no pairs.
+A `prefix` stands where a first name would, but is never quoted, and doesn't count towards `max_depth`. With `app`, keys look like `app.db.port` or `app[0]`, and a document such as `7` or `[]` is at `app`. `{}` has no pairs, with a prefix or without.
 
 If the prefix is some text followed by the separator, every call leaves off that one separator, and what remains is the prefix in all that follows. So `app.` means `app`, and with the separator `_`, `APP_` finds `APP_PORT`, and a key that's just `APP` too. With `for_headers`, that separator is `.`. A prefix that's only the separator stays as it is.
 
-A key is yours if it's the prefix, alone or followed by the separator, or by `[` in the brackets style. So `apple.x` isn't. Restoring skips every other pair, and reports nothing about its key or value. If none is yours, the document is `{}`, which is also what a misspelled prefix gets you. With neither a prefix nor `for_headers`, every key is yours.
+A key is yours if it's the prefix, alone or followed by the separator, or by `[` in the brackets style. So `apple.x` isn't. Restoring skips each pair that isn't yours, and reports nothing about its key or value. If none is yours, the document is `{}`, which is also what a misspelled prefix gets you. With neither a prefix nor `for_headers`, every key is yours.
 
 **Two documents in one store mustn't have prefixes such as `app` and `app.db`,** since the first would take the second's keys. With the separator `__`, the prefix `app` takes the keys of `app_` too, and reads `app___x` as the name `_x`.
 
